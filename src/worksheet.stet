@@ -1,0 +1,142 @@
+// The reader's scratch paper: a list of candidates for each entry that's been started, and the
+// digits that are still possible in each square. It never sees the answers.
+import ./clues { Clue }
+import ./grid { Entry, Filling, Square }
+import ./numbers { Digit, Number }
+
+// Says of each digit whether a square could still hold it.
+pub type Marks = [Bool; 10]
+
+// Returns the digit that the reader has written in, once it's the only one left.
+pub fn written(marks: Marks) -> Digit? {
+  if marks.count(is_possible => is_possible) == 1 { marks.find(true) } else { none }
+}
+
+// Something for the reader to try: work on this entry, with its crossings and perhaps a clue. The
+// clue may be another entry's that mentions this one, which is then used backward.
+pub data Move { entry: Entry, clue: Clue? }
+
+// What comes of a move.
+pub data Step {
+  move: Move,
+  starts_list: Bool,
+  marks: List<Marks>,     // The marks in the entry's squares beforehand.
+  listed: List<Number>,   // The new list, or the one that the entry already had.
+  fitting: List<Number>,  // Those that the clue allows.
+  kept: List<Number>,     // Those that the crossings allow as well.
+}
+
+pub type Worksheet {
+  lists: Map<Entry, List<Number>> = Map(),
+  marks: [Marks; grid.square_count] = [[true; 10]; grid.square_count],
+}
+
+pub fn Worksheet.new() -> Worksheet { Worksheet {} }
+
+// Works out where a move leads. Returns none if its clue needs an entry that has no list yet, or if
+// it would take more than `limit` candidates.
+pub fn Worksheet.consider(self, move: Move, limit: Size) -> Step? {
+  entry = move.entry
+  starts_list = not @lists.has(entry)
+  pool = if @lists.get(entry) is some(list) { copy list } else { @fitting_written_digits(entry) }
+  fitting = if move.clue is some(clue) { try @sift(entry, pool, clue, limit) } else { copy pool }
+  listed = if starts_list { copy fitting } else { pool }
+  if listed.size > limit { return none }
+
+  kept = fitting.filter(number => @has_room_for(entry, number))
+  marks = entry.squares().map(square => @marks[square])
+  Step { move, starts_list, marks, listed, fitting, kept }
+}
+
+// Keeps a step's list, and rubs out the digits that none of its numbers has.
+pub fn Worksheet.record(edit self, step: Step) {
+  entry = step.move.entry
+  @lists[entry] = step.kept
+  for place in 0..entry.length {
+    var marks: Marks = [false; 10]
+    for number in step.kept { marks[entry.digit(number, place)] = true }
+    @marks[entry.square(place)] = marks
+  }
+}
+
+pub fn Worksheet.options(self, square: Square) -> Int {
+  @marks[square].count(is_possible => is_possible)
+}
+
+pub fn Worksheet.is_settled(self, entry: Entry) -> Bool {
+  for place in 0..entry.length {
+    if written(@marks[entry.square(place)]) is none { return false }
+  }
+
+  true
+}
+
+// Returns every number that the entry could hold, going only by the digits that are written in.
+fn Worksheet.fitting_written_digits(self, entry: Entry) -> List<Number> {
+  var numbers: List<Number> = [0]
+  for place in 0..entry.length {
+    known = written(@marks[entry.square(place)])
+    low = known else if place == 0 { 1 } else { 0 }
+    numbers = with_another_digit(numbers, low, known else 9)
+  }
+
+  numbers
+}
+
+fn with_another_digit(stems: [Number], low: Digit, high: Digit) -> List<Number> {
+  var numbers = List<Number>()
+  for stem in stems {
+    for digit in low..high + 1 { numbers.push(10 * stem + digit) }
+  }
+
+  numbers
+}
+
+fn Worksheet.has_room_for(self, entry: Entry, number: Number) -> Bool {
+  for place in 0..entry.length {
+    if not @marks[entry.square(place)][entry.digit(number, place)] { return false }
+  }
+
+  true
+}
+
+// Returns the numbers in `pool` with which the clue could hold. A clue that joins three entries has
+// the reader try pairs from two lists, and those count against the limit too.
+fn Worksheet.sift(self, entry: Entry, pool: [Number], clue: Clue, limit: Size) -> List<Number>? {
+  match clue.rule {
+    :alone(property) if entry == clue.entry => pool.filter(number => property.holds(number))
+    :linked(link, other) if entry == clue.entry =>
+      with_partner(pool, try @lists.get(other), (own, given) => link.holds(own, given))
+    :linked(link, other) if entry == other =>
+      with_partner(pool, try @lists.get(clue.entry), (given, own) => link.holds(own, given))
+    :combined(operation, left, right) if entry == clue.entry =>
+      @with_pair(pool, left, right, limit, (own, a, b) => operation.holds(own, a, b))
+    :combined(operation, left, right) if entry == left =>
+      @with_pair(pool, clue.entry, right, limit, (a, own, b) => operation.holds(own, a, b))
+    :combined(operation, left, right) if entry == right =>
+      @with_pair(pool, clue.entry, left, limit, (b, own, a) => operation.holds(own, a, b))
+    else => none
+  }
+}
+
+fn with_partner(
+  pool: [Number],
+  partners: [Number],
+  holds: fn(Number, Number) -> Bool,
+) -> List<Number> {
+  pool.filter(number => partners.any(partner => holds(number, partner)))
+}
+
+fn Worksheet.with_pair(
+  self,
+  pool: [Number],
+  first: Entry,
+  second: Entry,
+  limit: Size,
+  holds: fn(Number, Number, Number) -> Bool,
+) -> List<Number>? {
+  firsts = try @lists.get(first)
+  seconds = try @lists.get(second)
+  if firsts.size * seconds.size > limit { return none }
+  pool.filter(number => firsts.any(a => seconds.any(b => holds(number, a, b))))
+}

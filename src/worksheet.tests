@@ -1,0 +1,67 @@
+import ./helpers { entry_named, grid_of }
+
+fn named(name: Str) -> Entry { entry_named(grid_of(["000", "0#0", "000"]), name) }
+
+fn by_own_clue(name: Str, rule: clues.Rule) -> Move {
+  Move { entry: named(name), clue: Clue { entry: named(name), rule } }
+}
+
+fn Worksheet.play(edit self, move: Move, limit: Size = 24) -> Step {
+  step = @consider(move, limit) else panic("the move was refused")
+  @record(step)
+  step
+}
+
+test "a list is made only if it's within the limit" {
+  move = by_own_clue("1 Across", :alone(:cube))
+  expect Worksheet.new().consider(move, 5)?.listed == [125, 216, 343, 512, 729]
+  expect Worksheet.new().consider(move, 4) is none
+}
+
+test "candidates that a crossing strikes out still count against the limit" {
+  var sheet = Worksheet.new()
+  _ = sheet.play(by_own_clue("1 Across", :alone(:power_of(3))))
+  move = by_own_clue("1 Down", :alone(:cube))
+  expect sheet.consider(move, 4) is none
+
+  step = sheet.play(move, 5)
+  expect step.listed == [125, 216, 343, 512, 729] and step.kept == [216, 729]
+}
+
+test "a crossing writes a digit in, which shortens later lists" {
+  var sheet = Worksheet.new()
+  _ = sheet.play(by_own_clue("1 Across", :alone(:power_of(3))))
+  expect sheet.play(by_own_clue("1 Down", :alone(:power_of(2)))).kept == [256]
+  expect sheet.is_settled(named("1 Down")) and not sheet.is_settled(named("1 Across"))
+  expect sheet.options(grid.square_at(0, 1)) == 2
+
+  step = sheet.play(Move { entry: named("1 Across"), clue: none })
+  expect not step.starts_list and step.listed == [243, 729] and step.kept == [243]
+  expect sheet.play(by_own_clue("2 Down", :alone(:square))).listed == [324, 361]
+}
+
+test "a clue that mentions another entry waits for its list, and works both ways" {
+  clue = Clue { entry: named("3 Across"), rule: :linked(:times(2), named("1 Across")) }
+  forward = Move { entry: named("3 Across"), clue }
+  var sheet = Worksheet.new()
+  expect sheet.consider(forward, 24) is none
+
+  _ = sheet.play(by_own_clue("1 Across", :alone(:cube)))
+  expect sheet.play(forward).listed == [250, 432, 686]
+  expect sheet.play(Move { entry: named("1 Across"), clue }).kept == [125, 216, 343]
+  expect sheet.consider(Move { entry: named("1 Down"), clue }, 24) is none
+}
+
+test "the pairs that a sum needs count against the limit" {
+  var sheet = Worksheet.new()
+  _ = sheet.play(by_own_clue("1 Across", :alone(:power_of(3))))
+  _ = sheet.play(by_own_clue("3 Across", :alone(:power_of(2))))
+  move = by_own_clue("2 Down", :combined(:sum, named("1 Across"), named("3 Across")))
+  expect sheet.consider(move, 6)?.listed == [371, 499, 755, 857, 985]
+  expect sheet.consider(move, 5) is none
+}
+
+test "no candidate begins with zero" {
+  step = Worksheet.new().consider(by_own_clue("1 Across", :alone(:digits_add_to(2))), 6)
+  expect step?.listed == [101, 110, 200]
+}
