@@ -1,4 +1,5 @@
 // Builds grids and fillings from pictures, which have # for a block and a digit in other squares.
+import ./clues { Clue }
 import ./grid { Entry, Filling, Grid }
 
 pub fn grid_of(rows: [Str]) -> Grid {
@@ -19,4 +20,18 @@ pub fn filling_of(rows: [Str]) -> Filling {
 
 pub fn entry_named(shape: Grid, name: Str) -> Entry {
   shape.entries.first_where(entry => entry.name() == name) else panic("there's no such entry")
+}
+
+// A puzzle that's small enough to solve by hand, whose only filling is `ring_rows`.
+pub const ring_rows: [Str; 3] = ["243", "5#6", "621"]
+
+pub fn ring_clues() -> List<Clue> {
+  shape = grid_of(ring_rows)
+  top = entry_named(shape, "1 Across")
+  [
+    Clue { entry: top, rule: :alone(:power_of(3)) },
+    Clue { entry: entry_named(shape, "3 Across"), rule: :alone(:multiple_of(69)) },
+    Clue { entry: entry_named(shape, "1 Down"), rule: :alone(:power_of(2)) },
+    Clue { entry: entry_named(shape, "2 Down"), rule: :alone(:square) },
+  ]
 }

@@ -1,0 +1,82 @@
+// Finds an order in which a reader can solve the clues.
+import ./clues { Clue }
+import ./grid { Entry }
+import ./worksheet { Move, Step, Worksheet }
+
+// Some steps from an empty grid, and the worksheet that they leave.
+pub type Attack { pub readonly steps: List<Step>, pub readonly sheet: Worksheet }
+
+// Makes each move in turn. Returns none if one of them can't be made.
+pub fn follow(moves: [Move], limit: Size) -> Attack? {
+  var steps = List<Step>(), sheet = Worksheet.new()
+  for move in moves {
+    step = try sheet.consider(move, limit)
+    sheet.record(step)
+    steps.push(step)
+  }
+
+  Attack { steps, sheet }
+}
+
+pub fn Attack.solves(self, clues: [Clue]) -> Bool {
+  clues.all(clue => @sheet.is_settled(clue.entry))
+}
+
+// A move, and where it would lead. That's only worked out again when something near it has changed.
+type Prospect { move: Move, step: Step? = none, is_stale: Bool = true }
+
+// Takes the step that leaves the shortest list, again and again, until no step gets any further.
+pub fn explore(clues: [Clue], limit: Size) -> Attack {
+  var prospects = all_moves(clues).map(move => Prospect { move })
+  var steps = List<Step>(), sheet = Worksheet.new()
+  loop {
+    for edit prospect in prospects {
+      if not prospect.is_stale { continue }
+      prospect.step = useful_step(sheet, prospect.move, limit)
+      prospect.is_stale = false
+    }
+
+    best = prospects.min_by(prospect => effort(prospect.step))
+    step = best?.step else return Attack { steps, sheet }
+    sheet.record(step)
+    steps.push(step)
+    for edit prospect in prospects {
+      if depends_on(prospect.move, step.move.entry) { prospect.is_stale = true }
+    }
+  }
+}
+
+// Moves with no clue come first, so that a clue is only called on where it helps.
+fn all_moves(clues: [Clue]) -> List<Move> {
+  clues.map(clue => Move { entry: clue.entry, clue: none })
+    + clues.flat_map(clue => clue.entries().map(entry => Move { entry, clue }))
+}
+
+fn useful_step(sheet: Worksheet, move: Move, limit: Size) -> Step? {
+  step = try sheet.consider(move, limit)
+  if step.starts_list or step.kept.size < step.listed.size { step } else { none }
+}
+
+fn effort(step: Step?) -> (Int, Int) {
+  if step is some(taken) { (taken.kept.size, taken.listed.size) } else { (Int.max_value(), 0) }
+}
+
+fn depends_on(move: Move, changed: Entry) -> Bool {
+  move.entry == changed
+    or move.entry.crosses(changed)
+    or (move.clue is some(clue) and clue.entries().has(changed))
+}
+
+// Returns the moves of an attack that solves the clues, less every one that it can do without.
+pub fn essential_moves(attack: Attack, clues: [Clue], limit: Size) -> List<Move> {
+  var moves = attack.steps.map(step => step.move)
+  loop {
+    count_before = moves.size
+    for at in reverse 0..count_before {
+      fewer = moves[..at] + moves[at + 1..]
+      if follow(fewer, limit) is some(shorter) and shorter.solves(clues) { moves = fewer }
+    }
+
+    if moves.size == count_before { return moves }
+  }
+}
