@@ -96,3 +96,13 @@ fn digit_tally(number: Number) -> Int {
 
   tally
 }
+
+// Returns each stem followed by each digit from `low` to `high`.
+pub fn with_another_digit(stems: [Number], low: Digit, high: Digit) -> List<Number> {
+  var numbers = List<Number>()
+  for stem in stems {
+    for digit in low..high + 1 { numbers.push(10 * stem + digit) }
+  }
+
+  numbers
+}

@@ -73,23 +73,14 @@ pub fn Worksheet.is_settled(self, entry: Entry) -> Bool {
 
 // Returns every number that the entry could hold, going only by the digits that are written in.
 fn Worksheet.fitting_written_digits(self, entry: Entry) -> List<Number> {
-  var numbers: List<Number> = [0]
+  var pool: List<Number> = [0]
   for place in 0..entry.length {
     known = written(@marks[entry.square(place)])
     low = known else if place == 0 { 1 } else { 0 }
-    numbers = with_another_digit(numbers, low, known else 9)
+    pool = numbers.with_another_digit(pool, low, known else 9)
   }
 
-  numbers
-}
-
-fn with_another_digit(stems: [Number], low: Digit, high: Digit) -> List<Number> {
-  var numbers = List<Number>()
-  for stem in stems {
-    for digit in low..high + 1 { numbers.push(10 * stem + digit) }
-  }
-
-  numbers
+  pool
 }
 
 fn Worksheet.has_room_for(self, entry: Entry, number: Number) -> Bool {
