@@ -1,0 +1,54 @@
+// A finished puzzle. The setter proposes one, and this module decides whether it keeps the rules.
+import ./attack
+import ./clues { Clue }
+import ./decoys
+import ./grades { Grade }
+import ./grid { Filling, Grid }
+import ./worksheet { Move, Step }
+
+pub type Puzzle {
+  pub readonly shape: Grid,
+  pub readonly grade: Grade,
+  pub readonly clues: List<Clue>,
+  pub readonly solution: Filling,
+  pub readonly steps: List<Step>,
+}
+
+pub type Flaw =
+  | clues_dont_match_entries
+  | leading_zero
+  | false_clue
+  | unfair_move
+  | unsolved
+  | gives_answer_away
+
+// Works through the moves as a reader would, and returns the puzzle if they lead to the solution.
+pub fn Puzzle.checked(
+  take shape: Grid,
+  grade: Grade,
+  take clues: List<Clue>,
+  solution: Filling,
+  moves: [Move],
+) -> Puzzle {
+  if clues.map(clue => clue.entry) != shape.entries { fail Flaw.clues_dont_match_entries }
+  for clue in clues {
+    if not clue.entries().all(entry => shape.entries.has(entry)) {
+      fail Flaw.clues_dont_match_entries
+    }
+
+    if solution[clue.entry.first] == 0 { fail Flaw.leading_zero }
+    if not clue.is_true_of(solution) { fail Flaw.false_clue }
+  }
+
+  if not moves.all(move => is_fair(move, shape, clues)) { fail Flaw.unfair_move }
+  worked = attack.follow(moves, grade.limit) else fail Flaw.unfair_move
+  if not worked.solves(clues) { fail Flaw.unsolved }
+  if not decoys.need_crossings(clues, solution) { fail Flaw.gives_answer_away }
+
+  Puzzle { shape, grade, clues, solution, steps: worked.steps }
+}
+
+// A move may only use what's printed on the puzzle.
+fn is_fair(move: Move, shape: Grid, clues: [Clue]) -> Bool {
+  shape.entries.has(move.entry) and if move.clue is some(clue) { clues.has(clue) } else { true }
+}

@@ -1,0 +1,42 @@
+import ./helpers { filling_of, grid_of, ring_clues, ring_rows }
+
+fn moves_for(clues: [Clue]) -> List<Move> { attack.explore(clues, 24).steps.map(step => step.move) }
+
+fn check(clues: [Clue], moves: [Move], rows: [Str] = ring_rows, grade: Grade = :easy) -> Int {
+  Puzzle.checked(grid_of(rows), grade, clues, filling_of(rows), moves).steps.size
+}
+
+test "a sound puzzle is accepted" { expect check(ring_clues(), moves_for(ring_clues())) == 6 }
+
+test "a wrong solution is refused" {
+  moves = moves_for(ring_clues())
+  expect check(ring_clues(), moves, ["243", "5#6", "631"]) fails Flaw.false_clue
+  expect check(ring_clues(), moves, ["081", "6#0", "400"]) fails Flaw.leading_zero
+}
+
+test "a missing clue is refused" {
+  expect check(ring_clues()[1..], []) fails Flaw.clues_dont_match_entries
+}
+
+test "a second filling, or an attack that stops short, is refused" {
+  var loose = ring_clues()
+  loose[1].rule = :alone(:multiple_of(3))
+  expect check(loose, moves_for(loose), grade: :hard) fails Flaw.unsolved
+  expect check(ring_clues(), moves_for(ring_clues())[..5]) fails Flaw.unsolved
+
+  // These moves would fill the grid, but by a clue that the reader doesn't have.
+  expect check(loose, moves_for(ring_clues())) fails Flaw.unfair_move
+}
+
+test "a list that's too long for the grade is refused" {
+  clues = ring_clues()
+  all_squares_first = [Move { entry: clues[3].entry, clue: clues[3] }] + moves_for(clues)
+  expect check(clues, all_squares_first, grade: :hard) == 7
+  expect check(clues, all_squares_first, grade: :medium) fails Flaw.unfair_move
+}
+
+test "a clue that gives its answer away is refused" {
+  var clues = ring_clues()
+  clues[1].rule = :alone(:multiple_of(621))
+  expect check(clues, moves_for(clues)) fails Flaw.gives_answer_away
+}
