@@ -36,14 +36,16 @@ pub fn explore(clues: [Clue], limit: Size) -> Attack {
       prospect.is_stale = false
     }
 
-    best = prospects.min_by(prospect => effort(prospect.step))
-    step = best?.step else return Attack { steps, sheet }
+    best = prospects.find_min_by(prospect => effort(prospect.step)) else break
+    step = prospects[best].step.take() else break
     sheet.record(step)
     steps.push(step)
     for edit prospect in prospects {
       if depends_on(prospect.move, step.move.entry) { prospect.is_stale = true }
     }
   }
+
+  Attack { steps, sheet }
 }
 
 // Moves with no clue come first, so that a clue is only called on where it helps.
