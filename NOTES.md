@@ -4,8 +4,10 @@
 - **What does "clues that only settle things where entries cross" forbid?** It's read here as: if the
   entries didn't cross, all the clues together would leave every entry at least two answers.
 - **What counts as listing a candidate?** Here, writing down a number that fits a clue and the digits
-  already in the grid, even if a crossing strikes it out in the same step. Numbers that the reader
-  passes over on the way, such as the non-primes of the form 3_7, aren't counted.
+  already in the grid, even if a crossing strikes it out in the same step. For squares, primes,
+  multiples and the like, only digits at the two ends of the entry shorten the list, so the squares
+  like `_2_` count as all 22. Numbers that are tested and don't fit the clue, such as the non-primes
+  like `3_7`, aren't counted. A clue that joins three entries also counts the pairs to be tried.
 - **What do the grades allow?** The spec gives no numbers. Easy allows 6 candidates, medium 12 and
   hard 24.
 

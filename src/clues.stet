@@ -122,6 +122,16 @@ pub fn Operation.holds(self, number: Number, left: Number, right: Number) -> Boo
 
 pub type Rule = alone(Property) | linked(Link, Entry) | combined(Operation, Entry, Entry)
 
+// Returns true if a reader finds the rule's numbers by running through them in order, and not by
+// working from their digits or from another entry's list.
+pub fn Rule.is_sequence(self) -> Bool {
+  match self {
+    :alone(:palindrome | :digits_add_to(_) | :digits_multiply_to(_)) => false
+    :alone(_) | :linked(:multiple | :factor, _) => true
+    :linked(_, _) | :combined(_, _, _) => false
+  }
+}
+
 pub data Clue { entry: Entry, rule: Rule }
 
 pub fn Clue.holds(self, answer: fn(Entry) -> Number) -> Bool {

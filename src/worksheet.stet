@@ -21,6 +21,7 @@ pub data Step {
   move: Move,
   starts_list: Bool,
   marks: List<Marks>,     // The marks in the entry's squares beforehand.
+  pattern: List<Digit?>,  // The written digits that a new list has to fit.
   listed: List<Number>,   // The new list, or the one that the entry already had.
   fitting: List<Number>,  // Those that the clue allows.
   kept: List<Number>,     // Those that the crossings allow as well.
@@ -38,14 +39,15 @@ pub fn Worksheet.new() -> Worksheet { Worksheet {} }
 pub fn Worksheet.consider(self, move: Move, limit: Size) -> Step? {
   entry = move.entry
   starts_list = not @lists.has(entry)
-  pool = if @lists.get(entry) is some(list) { copy list } else { @fitting_written_digits(entry) }
+  pattern = @pattern(move)
+  pool = if @lists.get(entry) is some(list) { copy list } else { numbers_like(pattern) }
   fitting = if move.clue is some(clue) { try @sift(entry, pool, clue, limit) } else { copy pool }
   listed = if starts_list { copy fitting } else { pool }
   if listed.size > limit { return none }
 
   kept = fitting.filter(number => @has_room_for(entry, number))
   marks = entry.squares().map(square => @marks[square])
-  Step { move, starts_list, marks, listed, fitting, kept }
+  Step { move, starts_list, marks, pattern, listed, fitting, kept }
 }
 
 // Keeps a step's list, and rubs out the digits that none of its numbers has.
@@ -71,11 +73,27 @@ pub fn Worksheet.is_settled(self, entry: Entry) -> Bool {
   true
 }
 
-// Returns every number that the entry could hold, going only by the digits that are written in.
-fn Worksheet.fitting_written_digits(self, entry: Entry) -> List<Number> {
+// Returns the written digits that spare the reader some listing. Someone who's running through the
+// squares, say, can skip to those that start or end the right way. But to find the ones like _2_
+// they have to list them all.
+fn Worksheet.pattern(self, move: Move) -> List<Digit?> {
+  digits = move.entry.squares().map(square => written(@marks[square]))
+  clue = move.clue else return digits
+  if not clue.rule.is_sequence() { return digits }
+
+  first_blank = digits.find_where(digit => digit is none) else return digits
+  last_blank = digits.find_last_where(digit => digit is none) else return digits
+  List.filled_by(digits.size, place => if first_blank < place < last_blank {
+    none
+  } else {
+    digits[place]
+  })
+}
+
+// Returns every number that fits the pattern. A blank in front is never zero.
+fn numbers_like(pattern: [Digit?]) -> List<Number> {
   var pool: List<Number> = [0]
-  for place in 0..entry.length {
-    known = written(@marks[entry.square(place)])
+  for place, known in pattern {
     low = known else if place == 0 { 1 } else { 0 }
     pool = numbers.with_another_digit(pool, low, known else 9)
   }

@@ -65,3 +65,17 @@ test "no candidate begins with zero" {
   step = Worksheet.new().consider(by_own_clue("1 Across", :alone(:digits_add_to(2))), 6)
   expect step?.listed == [101, 110, 200]
 }
+
+test "a middle digit shortens a list of digit sums, but not a list of squares" {
+  shape = grid_of(["#0#", "000", "#0#"])
+  (across, down) = (shape.entries[0], shape.entries[1])
+  var sheet = Worksheet.new()
+  _ = sheet.play(Move { entry: down, clue: Clue { entry: down, rule: :alone(:multiple_of(525)) } })
+
+  squares = Move { entry: across, clue: Clue { entry: across, rule: :alone(:square) } }
+  expect sheet.consider(squares, 21) is none
+  expect sheet.consider(squares, 22)?.kept == [121, 225, 324, 529, 625, 729]
+
+  sums = Move { entry: across, clue: Clue { entry: across, rule: :alone(:digits_add_to(4)) } }
+  expect sheet.consider(sums, 2)?.listed == [121, 220]
+}
