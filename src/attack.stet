@@ -7,8 +7,8 @@ import ./worksheet { Move, Step, Worksheet }
 pub type Attack { pub readonly steps: List<Step>, pub readonly sheet: Worksheet }
 
 // Makes each move in turn. Returns none if one of them can't be made.
-pub fn follow(moves: [Move], limit: Size) -> Attack? {
-  var steps = List<Step>(), sheet = Worksheet.new()
+pub fn follow(clues: [Clue], moves: [Move], limit: Size) -> Attack? {
+  var steps = List<Step>(), sheet = blank_sheet(clues)
   for move in moves {
     step = try sheet.consider(move, limit)
     sheet.record(step)
@@ -17,6 +17,8 @@ pub fn follow(moves: [Move], limit: Size) -> Attack? {
 
   Attack { steps, sheet }
 }
+
+fn blank_sheet(clues: [Clue]) -> Worksheet { Worksheet.new(clues.map(clue => clue.entry)) }
 
 pub fn Attack.solves(self, clues: [Clue]) -> Bool {
   clues.all(clue => @sheet.is_settled(clue.entry))
@@ -28,7 +30,7 @@ type Prospect { move: Move, step: Step? = none, is_stale: Bool = true }
 // Takes the step that leaves the shortest list, again and again, until no step gets any further.
 pub fn explore(clues: [Clue], limit: Size) -> Attack {
   var prospects = all_moves(clues).map(move => Prospect { move })
-  var steps = List<Step>(), sheet = Worksheet.new()
+  var steps = List<Step>(), sheet = blank_sheet(clues)
   loop {
     for edit prospect in prospects {
       if not prospect.is_stale { continue }
@@ -76,7 +78,7 @@ pub fn essential_moves(attack: Attack, clues: [Clue], limit: Size) -> List<Move>
     count_before = moves.size
     for at in reverse 0..count_before {
       fewer = moves[..at] + moves[at + 1..]
-      if follow(fewer, limit) is some(shorter) and shorter.solves(clues) { moves = fewer }
+      if follow(clues, fewer, limit) is some(shorter) and shorter.solves(clues) { moves = fewer }
     }
 
     if moves.size == count_before { return moves }

@@ -11,7 +11,8 @@ test "the shortest lists are taken first, and steps that lead nowhere are droppe
     == "1 Across [243, 729]; 1 Down [256]; 1 Across [243]; "
       + "3 Across [621, 690]; 2 Down [361]; 3 Across [621]"
 
-  shorter = follow(essential_moves(found, ring_clues(), 6), 6) else panic("a move was refused")
+  shorter = follow(ring_clues(), essential_moves(found, ring_clues(), 6), 6)
+    else panic("a move was refused")
   expect shorter.steps.size == 6
 }
 
@@ -31,6 +32,6 @@ test "a detour is left out" {
   clues = ring_clues()
   direct = explore(clues, 24).steps.map(step => step.move)
   detour = [Move { entry: clues[3].entry, clue: clues[3] }] + direct
-  long = follow(detour, 24) else panic("a move was refused")
+  long = follow(clues, detour, 24) else panic("a move was refused")
   expect essential_moves(long, clues, 24).size == direct.size
 }

@@ -41,7 +41,7 @@ pub fn Puzzle.checked(
   }
 
   if not moves.all(move => is_fair(move, shape, clues)) { fail Flaw.unfair_move }
-  worked = attack.follow(moves, grade.limit) else fail Flaw.unfair_move
+  worked = attack.follow(clues, moves, grade.limit) else fail Flaw.unfair_move
   if not worked.solves(clues) { fail Flaw.unsolved }
   if not decoys.need_crossings(clues, solution) { fail Flaw.gives_answer_away }
 

@@ -32,22 +32,32 @@ pub type Worksheet {
   marks: [Marks; grid.square_count] = [[true; 10]; grid.square_count],
 }
 
-pub fn Worksheet.new() -> Worksheet { Worksheet {} }
+// All that the reader knows at first is that no entry begins with zero.
+pub fn Worksheet.new(entries: [Entry]) -> Worksheet {
+  var sheet = Worksheet {}
+  for entry in entries { sheet.marks[entry.first][0] = false }
+  sheet
+}
 
 // Works out where a move leads. Returns none if its clue needs an entry that has no list yet, or if
 // it would take more than `limit` candidates.
 pub fn Worksheet.consider(self, move: Move, limit: Size) -> Step? {
   entry = move.entry
-  starts_list = not @lists.has(entry)
   pattern = @pattern(move)
-  pool = if @lists.get(entry) is some(list) { copy list } else { numbers_like(pattern) }
-  fitting = if move.clue is some(clue) { try @sift(entry, pool, clue, limit) } else { copy pool }
-  listed = if starts_list { copy fitting } else { pool }
-  if listed.size > limit { return none }
+  earlier: read List<Number>? = @lists.get(entry)
+  var fitting = if earlier is some(list) { copy list } else { numbers_like(pattern) }
+  if move.clue is some(clue) { fitting = try @sift(entry, fitting, clue, limit) }
+  if fitting.size > limit or (earlier?.size else 0) > limit { return none }
 
-  kept = fitting.filter(number => @has_room_for(entry, number))
-  marks = entry.squares().map(square => @marks[square])
-  Step { move, starts_list, marks, pattern, listed, fitting, kept }
+  Step {
+    move,
+    starts_list: earlier is none,
+    marks: entry.squares().map(square => @marks[square]),
+    pattern,
+    listed: if earlier is some(list) { copy list } else { copy fitting },
+    kept: fitting.filter(number => @has_room_for(entry, number)),
+    fitting,
+  }
 }
 
 // Keeps a step's list, and rubs out the digits that none of its numbers has.

@@ -14,12 +14,12 @@ fn Worksheet.play(edit self, move: Move, limit: Size = 24) -> Step {
 
 test "a list is made only if it's within the limit" {
   move = by_own_clue("1 Across", :alone(:cube))
-  expect Worksheet.new().consider(move, 5)?.listed == [125, 216, 343, 512, 729]
-  expect Worksheet.new().consider(move, 4) is none
+  expect Worksheet.new([]).consider(move, 5)?.listed == [125, 216, 343, 512, 729]
+  expect Worksheet.new([]).consider(move, 4) is none
 }
 
 test "candidates that a crossing strikes out still count against the limit" {
-  var sheet = Worksheet.new()
+  var sheet = Worksheet.new([])
   _ = sheet.play(by_own_clue("1 Across", :alone(:power_of(3))))
   move = by_own_clue("1 Down", :alone(:cube))
   expect sheet.consider(move, 4) is none
@@ -29,7 +29,7 @@ test "candidates that a crossing strikes out still count against the limit" {
 }
 
 test "a crossing writes a digit in, which shortens later lists" {
-  var sheet = Worksheet.new()
+  var sheet = Worksheet.new([])
   _ = sheet.play(by_own_clue("1 Across", :alone(:power_of(3))))
   expect sheet.play(by_own_clue("1 Down", :alone(:power_of(2)))).kept == [256]
   expect sheet.is_settled(named("1 Down")) and not sheet.is_settled(named("1 Across"))
@@ -43,7 +43,7 @@ test "a crossing writes a digit in, which shortens later lists" {
 test "a clue that mentions another entry waits for its list, and works both ways" {
   clue = Clue { entry: named("3 Across"), rule: :linked(:times(2), named("1 Across")) }
   forward = Move { entry: named("3 Across"), clue }
-  var sheet = Worksheet.new()
+  var sheet = Worksheet.new([])
   expect sheet.consider(forward, 24) is none
 
   _ = sheet.play(by_own_clue("1 Across", :alone(:cube)))
@@ -53,7 +53,7 @@ test "a clue that mentions another entry waits for its list, and works both ways
 }
 
 test "the pairs that a sum needs count against the limit" {
-  var sheet = Worksheet.new()
+  var sheet = Worksheet.new([])
   _ = sheet.play(by_own_clue("1 Across", :alone(:power_of(3))))
   _ = sheet.play(by_own_clue("3 Across", :alone(:power_of(2))))
   move = by_own_clue("2 Down", :combined(:sum, named("1 Across"), named("3 Across")))
@@ -62,14 +62,14 @@ test "the pairs that a sum needs count against the limit" {
 }
 
 test "no candidate begins with zero" {
-  step = Worksheet.new().consider(by_own_clue("1 Across", :alone(:digits_add_to(2))), 6)
+  step = Worksheet.new([]).consider(by_own_clue("1 Across", :alone(:digits_add_to(2))), 6)
   expect step?.listed == [101, 110, 200]
 }
 
 test "a middle digit shortens a list of digit sums, but not a list of squares" {
   shape = grid_of(["#0#", "000", "#0#"])
   (across, down) = (shape.entries[0], shape.entries[1])
-  var sheet = Worksheet.new()
+  var sheet = Worksheet.new([])
   _ = sheet.play(Move { entry: down, clue: Clue { entry: down, rule: :alone(:multiple_of(525)) } })
 
   squares = Move { entry: across, clue: Clue { entry: across, rule: :alone(:square) } }
@@ -78,4 +78,10 @@ test "a middle digit shortens a list of digit sums, but not a list of squares" {
 
   sums = Move { entry: across, clue: Clue { entry: across, rule: :alone(:digits_add_to(4)) } }
   expect sheet.consider(sums, 2)?.listed == [121, 220]
+}
+
+test "no candidate puts a zero at the start of a crossing entry" {
+  sheet = Worksheet.new([named("2 Down")])
+  step = sheet.consider(by_own_clue("1 Across", :alone(:digits_add_to(2))), 6)
+  expect step?.kept == [101]
 }
