@@ -1,6 +1,8 @@
 // Builds grids and fillings from pictures, which have # for a block and a digit in other squares.
+import ./attack
 import ./clues { Clue }
 import ./grid { Entry, Filling, Grid }
+import ./puzzle { Puzzle }
 
 pub fn grid_of(rows: [Str]) -> Grid {
   Grid.of(rows.size, square => rows[grid.row_of(square)][grid.column_of(square)] != '#')
@@ -34,4 +36,9 @@ pub fn ring_clues() -> List<Clue> {
     Clue { entry: entry_named(shape, "1 Down"), rule: :alone(:power_of(2)) },
     Clue { entry: entry_named(shape, "2 Down"), rule: :alone(:square) },
   ]
+}
+
+pub fn ring_puzzle() -> Puzzle {
+  moves = attack.explore(ring_clues(), 6).steps.map(step => step.move)
+  Puzzle.checked(grid_of(ring_rows), :easy, ring_clues(), filling_of(ring_rows), moves)
 }
