@@ -1,0 +1,275 @@
+// A contestant who has only the printed page. They read the grid and the clues back from the text,
+// and work out what each clue means in their own way, with none of the program's code.
+import ./grades { Grade }
+import ./setter
+import ./text_sheet
+
+type Cell = (Int, Int)
+type Question { name: Text, cells: List<Cell>, wording: Text, mentions: List<Text> }
+type Answers = Map<Text, Int>
+
+fn read_questions(page: Str) -> List<Question> {
+  rows = page.lines().filter(line => line.starts_with("|"))
+  var starts = Map<Text, Cell>(), whites = Set<Cell>()
+  for row in 0..rows.size / 2 {
+    for column, box in rows[2 * row].trim_chars("|").split('|').list() {
+      if box != "#####" { whites.add((row, column)) }
+      starts[box.trim()] = (row, column)
+    }
+  }
+
+  var questions = List<Question>(), heading = ""
+  for line in page.lines() {
+    if line == "Across" or line == "Down" { heading = line }
+    (label, some(wording)) = line.trim().cut_text(". ") else continue
+    if heading.is_empty() { continue }
+    var cell = starts[label], cells = List<Cell>()
+    while whites.has(cell) {
+      cells.push(cell)
+      cell = if heading == "Down" { (cell.0 + 1, cell.1) } else { (cell.0, cell.1 + 1) }
+    }
+
+    words = wording.replace(",", "").words().map(word => "{word}")
+    var mentions = List<Text>()
+    for at, word in words {
+      if word == "Across" or word == "Down" { mentions.push("{words[at - 1]} {word}") }
+    }
+
+    questions.push(Question { name: "{label} {heading}", cells, wording, mentions })
+  }
+
+  expect Set.of(questions.flat_map(question => question.cells)) == whites
+  questions
+}
+
+fn up_to(n: Int) -> List<Int> { List.filled_by(n, i => i + 1) }
+fn digits(n: Int) -> List<Int> { "{n}".bytes.map(byte => Int(byte) - 48) }
+
+fn backward(n: Int) -> Int {
+  "{n}".bytes.reversed().to_int() else panic("it's all digits")
+}
+
+fn product(factors: [Int]) -> Int {
+  if factors.is_empty() { 1 } else { factors[0] * product(factors[1..]) }
+}
+
+fn Question.everything(self) -> List<Int> {
+  up_to(10.pow(@cells.size) - 1)[10.pow(@cells.size - 1) - 1..]
+}
+
+// Returns the answers that the clue allows, if the entries that it mentions are `given`.
+fn Question.allowed(self, given: [Int]) -> List<Int> {
+  var text = copy @wording
+  for at, name in @mentions {
+    (before, some(after)) = text.cut_text(name) else panic("it's mentioned")
+    text = before + ["X", "Y"][at] + after
+  }
+
+  words = text.words().list()
+  x = given.first() else 0
+  y = given.last() else 0
+  k = words[words.size - 1].to_int() else 0
+  found: List<Int> = match text.trim_suffix(" {k}") {
+    "A square" => up_to(100).map(n => n * n)
+    "A cube" => up_to(30).map(n => n * n * n)
+    "A prime" => @everything().filter(n => up_to(n).count(factor => n % factor == 0) == 2)
+    "A triangular number" => up_to(150).map(n => up_to(n).sum())
+    "A Fibonacci number" => [13, 21, 34, 55, 89, 144, 233, 377, 610, 987, 1597, 2584, 4181, 6765]
+    "A palindrome" => @everything().filter(n => digits(n) == digits(n).reversed())
+    "A power of" => up_to(14).map(n => k.pow(n))
+    "A multiple of" => up_to(9999 / k).map(n => n * k)
+    "Its digits add up to" => @everything().filter(n => digits(n).sum() == k)
+    "Its digits multiply to" => @everything().filter(n => product(digits(n)) == k)
+    "Twice X" => [x + x]
+    "Half of X" => if x % 2 == 0 { [x / 2] } else { [] }
+    "X divided by" => if x % k == 0 { [x / k] } else { [] }
+    "X plus" => [x + k]
+    "X minus" => [x - k]
+    "The digit sum of X" => [digits(x).sum()]
+    "The digit product of X" => [product(digits(x))]
+    "X written backward" => [backward(x)]
+    "The digits of X, rearranged" => arrangements(digits(x))
+    "The square of X" => [x * x]
+    "The square root of X" => up_to(100).filter(n => n * n == x)
+    "A multiple of X" => up_to(9999 / x).map(n => n * x)
+    "A factor of X" => up_to(x).filter(n => x % n == 0)
+    "X plus Y" => [x + y]
+    "X minus Y" => [x - y]
+    "X times Y" => [x * y]
+    else => {
+      expect words[1..] == ["times", "X"]
+      names = ["Three", "Four", "Five", "Six", "Seven", "Eight", "Nine"]
+      [x * (3 + (names.find(words[0]) else panic("the clue makes no sense")))]
+    }
+  }
+
+  found.filter(n => 10.pow(@cells.size - 1) <= n < 10.pow(@cells.size))
+}
+
+fn arrangements(pile: [Int]) -> List<Int> {
+  if pile.is_empty() { return [0] }
+  var found = List<Int>()
+  for at, last in pile {
+    for start in arrangements(pile[..at] + pile[at + 1..]) { found.push_unique(10 * start + last) }
+  }
+
+  found
+}
+
+fn Question.digit_at(self, number: Int, cell: Cell) -> Int? {
+  place = try @cells.find(cell)
+  number / 10.pow(@cells.size - 1 - place) % 10
+}
+
+// The answers that an entry could still have.
+type Lists = Map<Text, List<Int>>
+
+// Crosses out the numbers that no number in a crossing entry's list agrees with.
+fn crossed(question: Question, numbers: [Int], questions: [Question], lists: Lists) -> List<Int> {
+  var left = copy numbers
+  for other in questions.filter(other => other.name != question.name) {
+    shared = question.cells.first_where(cell => other.cells.has(cell)) else continue
+    possible = Set.of(lists[other.name].map(number => other.digit_at(number, shared)))
+    left.retain(number => possible.has(question.digit_at(number, shared)))
+  }
+
+  left
+}
+
+// Returns the values of one of a clue's entries with which the clue can hold.
+fn supported(clue: Question, name: Str, lists: Lists) -> List<Int> {
+  var choices: List<List<Int>> = [[]], found = Set<Int>()
+  for mention in clue.mentions {
+    choices = choices.flat_map(choice => lists[mention].map(number => choice + [number]))
+  }
+
+  own = Set.of(lists[clue.name])
+  for choice in choices {
+    answers = clue.allowed(choice).filter(answer => own.has(answer))
+    if clue.mentions.find(name) is some(at) {
+      if not answers.is_empty() { found.add(choice[at]) }
+    } else {
+      found.extend(answers)
+    }
+  }
+
+  found.keys().sorted()
+}
+
+// Finds every filling, by crossing out what it can and then trying each answer to some entry.
+fn fillings(questions: [Question], take lists: Lists) -> List<Answers> {
+  var size_before = -1
+  while lists.values().sum(list => list.size) != size_before {
+    size_before = lists.values().sum(list => list.size)
+    for question in questions {
+      lists[question.name] = crossed(question, lists[question.name], questions, lists)
+      if question.mentions.is_empty() { continue }
+      if product(question.mentions.map(name => lists[name].size)) > 300 { continue }
+      for name in [question.name] + question.mentions {
+        lists[name] = supported(question, name, lists)
+      }
+    }
+  }
+
+  if lists.any((_, list) => list.is_empty()) { return [] }
+  open = lists.keys().filter(name => lists[name].size > 1)
+  name = open.min_by(name => lists[name].size)
+    else return [Map.of(questions, question => (question.name, lists[question.name][0]))]
+
+  lists[name].flat_map(guess => {
+    var guessed = copy lists
+    guessed[name] = [guess]
+    fillings(questions, guessed)
+  })
+}
+
+fn key_answers(key: Str, questions: [Question]) -> Answers {
+  rows = key.lines().filter(line => line.starts_with("|"))
+  var answers = Map<Text, Int>()
+  for question in questions {
+    shown = question.cells.map(((row, column)) => "{Char(rows[2 * row + 1][6 * column + 3])}")
+    expect key.contains(". {question.wording} = {shown.join("")}\n")
+    answers[question.name] = shown.join("").to_int() else panic("a square is blank")
+  }
+
+  answers
+}
+
+fn numbers_after(lines: [Str], prefix: Str) -> List<Int>? {
+  found = try lines.first_where(line => line.starts_with(prefix))
+  found.words().filter_map(word => word.to_int())
+}
+
+// Does each step as it's written, and checks that it leaves just what the key says.
+fn follow_key(key: Str, questions: [Question], limit: Int) -> Answers {
+  (_, some(order)) = key.cut_text("Order of attack\n") else panic("there's no order of attack")
+  var lists = Map.of(questions, question => (question.name, question.everything()))
+  var started = Set<Text>()
+  for step in order.replace("\n     ", "|").lines() {
+    lines = step.split('|').list()
+    question = questions.first_where(question => lines[0].contains(". {question.name}: "))
+      else panic("the step names no entry")
+    clue = questions.first_where(other => lines[0].contains("clue to {other.name},")) else question
+    var left = lists[question.name]
+    if lines[0].contains(clue.wording) {
+      others = ([clue.name] + clue.mentions).filter(name => name != question.name)
+      expect started.has_all(Set.of(others))
+      expect product(others.map(name => lists[name].size)) <= limit
+      left = supported(clue, question.name, lists)
+    }
+
+    listed = numbers_after(lines, "Candidates:") else panic("the step lists nothing")
+    kept = numbers_after(lines, "Keep:") else numbers_after(lines, "Answer:") else listed
+    expect listed.size <= limit and kept.all(number => listed.has(number))
+    expect kept == crossed(question, left, questions, lists)
+    if started.is_empty() { expect listed == question.allowed([]) }
+    if started.has(question.name) { expect listed == lists[question.name] }
+    started.add(question.name)
+    lists[question.name] = kept
+  }
+
+  Map.of(questions, question => {
+    [answer] = crossed(question, lists[question.name], questions, lists)
+      else panic("the steps leave a square open")
+    (question.name, answer)
+  })
+}
+
+fn sit_the_contest(side: Int, grade: Grade, seed: Int) {
+  made = setter.make(side, grade, seed)
+  questions = read_questions(text_sheet.puzzle_text(made))
+  key = text_sheet.key_text(made, seed)
+  answers = key_answers(key, questions)
+
+  var lists = Map<Text, List<Int>>()
+  for question in questions {
+    expect question.allowed(question.mentions.map(name => answers[name]))
+      .has(answers[question.name])
+    lists[question.name] = if question.mentions.is_empty() {
+      question.allowed([])
+    } else {
+      question.everything()
+    }
+
+    expect lists[question.name].size > 1
+  }
+
+  expect fillings(questions, lists) == [answers]
+  limit = match grade {
+    :easy => 6
+    :medium => 12
+    :hard => 24
+  }
+
+  expect follow_key(key, questions, limit) == answers
+}
+
+test "a contestant finds just the key's filling of a small puzzle, and can follow the key" {
+  set_time_limit(120s)
+  sit_the_contest(each(3..6), each(Grade.all), each(0..4))
+}
+
+test "the same goes for a large puzzle" {
+  set_time_limit(120s)
+  sit_the_contest(each(6..9), each(Grade.all), 1)
+}
