@@ -42,3 +42,15 @@ pub fn ring_puzzle() -> Puzzle {
   moves = attack.explore(ring_clues(), 6).steps.map(step => step.move)
   Puzzle.checked(grid_of(ring_rows), :easy, ring_clues(), filling_of(ring_rows), moves)
 }
+
+// Returns the words of each text element in a picture, leaving out those with none.
+pub fn texts_in(svg: Str) -> List<Text> {
+  var texts = List<Text>()
+  for element in svg.split_text("<text").list()[1..] {
+    (inside, _) = element.cut_text("</text>")
+    words = inside.split('<').map(piece => "{piece.cut('>').1 else ""}").join("")
+    if not words.is_empty() { texts.push(words) }
+  }
+
+  texts
+}

@@ -4,6 +4,7 @@ import io
 import ./grades { Grade }
 import ./grid { Side }
 import ./setter
+import ./svg_puzzle
 import ./text_sheet
 
 // Makes a crossword whose answers are numbers, and prints it.
@@ -12,6 +13,7 @@ data Options {
   grade: Grade = :medium,  // a step lists at most 6, 12 or 24 candidates
   seed: Int?,              // make the same puzzle again
   key: Bool,               // also print the answers and an order of attack
+  svg: cli.File?,          // also save the puzzle as a picture
 }
 
 Options is cli.Cli {
@@ -28,6 +30,8 @@ fn fresh_seed() -> Int {
 fn run(options: Options) {
   seed = options.seed else fresh_seed()
   made = setter.make(options.size, options.grade, seed)
+  if options.svg is some(file) { io.save(file.path(), svg_puzzle.picture(made)) }
+
   var text = text_sheet.puzzle_text(made)
   if options.key { text += "\n" + text_sheet.key_text(made, seed) }
   io.with_stdout(add => add(text))

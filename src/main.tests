@@ -1,5 +1,5 @@
 // These tests run the real main on a simulated machine.
-import server/scenarios { CommandResult, run_command }
+import server/scenarios { CommandResult, read_file, run_command }
 
 fn with_tool(scene: fn()) { scenarios.run(main, autostart: false, scene) }
 
@@ -26,5 +26,21 @@ test "a bad option is refused" with scenarios {
   with_tool(() => {
     refusal = run_command(each("--size 2", "--size 9", "--grade evil", "--seed x", "extra"))
     expect refusal.exit_code == 2 and refusal.stdout == ""
+  })
+}
+
+test "the puzzle's picture is saved" with scenarios {
+  with_tool(() => {
+    expect run_command("-n 3 -s 5 --svg puzzle.svg").exit_code == 0
+    expect read_file("puzzle.svg") == svg_puzzle.picture(setter.make(3, :medium, 5))
+  })
+}
+
+test "a picture that can't be saved is reported" with scenarios {
+  with_tool(() => {
+    expect run_command("-n 3 -s 5 --svg nowhere/puzzle.svg") == CommandResult {
+      exit_code: 1,
+      stderr: "crossnumber: \"nowhere/puzzle.svg\": no such file or folder\n",
+    }
   })
 }
