@@ -4,6 +4,7 @@ import io
 import ./grades { Grade }
 import ./grid { Side }
 import ./setter
+import ./svg_key
 import ./svg_puzzle
 import ./text_sheet
 
@@ -14,6 +15,7 @@ data Options {
   seed: Int?,              // make the same puzzle again
   key: Bool,               // also print the answers and an order of attack
   svg: cli.File?,          // also save the puzzle as a picture
+  key_svg: cli.File?,      // also save the key as a picture
 }
 
 Options is cli.Cli {
@@ -27,18 +29,30 @@ fn fresh_seed() -> Int {
   seed
 }
 
-fn run(options: Options) {
+// The key would then replace the page that's meant for the contestants.
+fn has_one_file_for_both(options: Options) -> Bool {
+  options.svg is some(puzzle)
+    and options.key_svg is some(key)
+    and io.is_within(key.path(), puzzle.path())
+}
+
+fn run(options: Options) -> u8 {
+  if has_one_file_for_both(options) {
+    return cli.report(cli.invalid("crossnumber", "--svg and --key-svg need separate files"))
+  }
+
   seed = options.seed else fresh_seed()
   made = setter.make(options.size, options.grade, seed)
   if options.svg is some(file) { io.save(file.path(), svg_puzzle.picture(made)) }
+  if options.key_svg is some(file) { io.save(file.path(), svg_key.picture(made, seed)) }
 
   var text = text_sheet.puzzle_text(made)
   if options.key { text += "\n" + text_sheet.key_text(made, seed) }
   io.with_stdout(add => add(text))
+  0
 }
 
 fn main() -> u8 {
   options = cli.read<Options>("crossnumber") catch e { return cli.report(e) }
-  run(options) catch e { return io.report(1, "crossnumber: {e}") }
-  0
+  run(options) catch e { io.report(1, "crossnumber: {e}") }
 }

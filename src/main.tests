@@ -29,10 +29,11 @@ test "a bad option is refused" with scenarios {
   })
 }
 
-test "the puzzle's picture is saved" with scenarios {
+test "both pictures are saved" with scenarios {
   with_tool(() => {
-    expect run_command("-n 3 -s 5 --svg puzzle.svg").exit_code == 0
+    expect run_command("-n 3 -s 5 --svg puzzle.svg --key-svg key.svg").exit_code == 0
     expect read_file("puzzle.svg") == svg_puzzle.picture(setter.make(3, :medium, 5))
+    expect read_file("key.svg") == svg_key.picture(setter.make(3, :medium, 5), 5)
   })
 }
 
@@ -42,5 +43,12 @@ test "a picture that can't be saved is reported" with scenarios {
       exit_code: 1,
       stderr: "crossnumber: \"nowhere/puzzle.svg\": no such file or folder\n",
     }
+  })
+}
+
+test "the key can't be saved over the puzzle" with scenarios {
+  with_tool(() => {
+    expect run_command("-n 3 -s 5 --svg page.svg --key-svg ./page.svg").exit_code == 2
+    expect read_file("page.svg") is none
   })
 }

@@ -3,15 +3,19 @@
 set -eu
 
 for grade in easy medium hard; do
-  "$PROGRAM" --size 8 --grade $grade --seed 1 --key > first
+  "$PROGRAM" --size 8 --grade $grade --seed 1 --key --svg puzzle.svg --key-svg key.svg > first
   grep -q "^KEY (size 8, $grade, seed 1)" first
   grep -q "^Order of attack" first
+  grep -q "</svg>" puzzle.svg
+  grep -q "Order of attack" key.svg
+  rm puzzle.svg key.svg
 done
 
 "$PROGRAM" --size 8 --grade hard --seed 1 --key > second
 cmp first second
 
 code=0
-"$PROGRAM" --size 9 > out 2> err || code=$?
+"$PROGRAM" --svg page.svg --key-svg ./page.svg > out 2> err || code=$?
 test $code = 2
 test ! -s out
+test ! -e page.svg

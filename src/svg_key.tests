@@ -1,0 +1,27 @@
+import ./helpers { ring_puzzle, texts_in }
+import ./setter
+import ./grades { Grade }
+
+test "the key shows each digit with its step, the answers, and the steps in order" {
+  shown = texts_in(picture(ring_puzzle(), 9)).join("|")
+  expect shown.starts_with("Cross-Number Key|Easy, size 3, seed 9|")
+
+  // Each square has its digit, its step, and then its label if it has one.
+  expect shown.contains("|2|2|1|4|3|3|3|2|5|2|6|5|6|2|3|2|6|1|5|Across|")
+  expect shown.contains("|Across|1|A power of 3|243|3|A multiple of 69|621|Down|")
+  expect shown.contains("|1|1 Across|A power of 3.|243|729|2|1 Down|A power of 2.|128|256|512|")
+  expect shown.contains("|5|2 Down|A square, like 3□□.|324|361|The last digit must be 0 or 1,")
+}
+
+test "just the candidates that a step drops are struck out" {
+  struck =
+    picture(ring_puzzle(), 9).split_text("</text><path").map(piece => "{piece.last_bytes(3)}")
+  expect struck[..struck.size - 1] == ["128", "512", "729", "324", "690"]
+}
+
+test "every white square is settled by exactly one step" {
+  made = setter.make(each(3, 6), each(Grade.all), 4)
+  settled = made.steps.flat_map(step => explain.settled_squares(step))
+  whites = Set.of(made.shape.entries.flat_map(entry => entry.squares()))
+  expect settled.sorted() == whites.keys().sorted()
+}
