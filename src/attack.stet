@@ -1,6 +1,6 @@
 // Finds an order in which a reader can solve the clues.
 import ./clues { Clue }
-import ./grid { Entry }
+import ./grid { Entry, Filling }
 import ./worksheet { Move, Step, Worksheet }
 
 // Some steps from an empty grid, and the worksheet that they leave.
@@ -8,6 +8,19 @@ pub type Attack { pub readonly steps: List<Step>, pub readonly sheet: Worksheet 
 
 // Makes each move in turn. Returns none if one of them can't be made.
 pub fn follow(clues: [Clue], moves: [Move], limit: Size) -> Attack? {
+  claim if result is some(attack) {
+    every step in attack.steps { step.kept.size <= step.listed.size <= limit }
+  }
+
+  // No filling that satisfies the clues is lost on the way.
+  claim every filling: Filling {
+    if result is some(attack)
+        and (every clue in clues { filling[clue.entry.first] != 0 })
+        and (every move in moves { move.is_valid_for(filling) }) {
+      attack.sheet.allows(filling)
+    }
+  }
+
   var steps = List<Step>(), sheet = blank_sheet(clues)
   for move in moves {
     step = try sheet.consider(move, limit)

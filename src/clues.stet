@@ -22,6 +22,9 @@ pub type Property =
   | digits_multiply_to(Number)
 
 pub fn Property.holds(self, number: Number) -> Bool {
+  claim never panics
+  claim terminates
+
   match self {
     :square => numbers.is_square(number)
     :cube => numbers.is_cube(number)
@@ -67,6 +70,9 @@ pub type Link =
   | factor
 
 pub fn Link.holds(self, number: Number, other: Number) -> Bool {
+  claim never panics
+  claim terminates
+
   match self {
     :times(multiplier) => number == multiplier * other
     :divided_by(divisor) => number * divisor == other

@@ -78,6 +78,8 @@ pub fn Entry.digit(self, number: Number, place: Int) -> Digit {
 }
 
 pub fn Entry.read(self, filling: Filling) -> Number {
+  claim every place in 0..@length { @digit(result, place) == filling[@square(place)] }
+
   var number = 10 * filling[@square(0)] + filling[@square(1)]
   if @length > 2 { number = 10 * number + filling[@square(2)] }
   if @length > 3 { number = 10 * number + filling[@square(3)] }

@@ -99,6 +99,10 @@ fn digit_tally(number: Number) -> Int {
 
 // Returns each stem followed by each digit from `low` to `high`.
 pub fn with_another_digit(stems: [Number], low: Digit, high: Digit) -> List<Number> {
+  claim every stem in stems {
+    every digit in low..high + 1 { result.has(10 * stem + digit) }
+  }
+
   var numbers = List<Number>()
   for stem in stems {
     for digit in low..high + 1 { numbers.push(10 * stem + digit) }

@@ -13,12 +13,34 @@ pub type Puzzle {
   pub readonly solution: Filling,
   pub readonly steps: List<Step>,
 }
+  // Each entry has one clue, and the solution works.
+  claim @clues.map(clue => clue.entry) == @shape.entries
+  claim works(@solution, @clues)
+  // Any filling that works has the same answers.
+  claim every other: Filling {
+    if works(other, @clues) {
+      every entry in @shape.entries { entry.read(other) == entry.read(@solution) }
+    }
+  }
+  // The first step needs no other entry.
+  claim @steps.size > 0 and is_opening(@steps[0].move)
+  claim every step in @steps { step.kept.size <= step.listed.size <= @grade.limit }
+
+// Every clue is true, and no entry begins with zero.
+spec fn works(filling: Filling, clues: [Clue]) -> Bool {
+  every clue in clues { clue.is_true_of(filling) and filling[clue.entry.first] != 0 }
+}
+
+fn is_opening(move: Move) -> Bool {
+  move.clue is some(clue) and clue.entry == move.entry and clue.rule is :alone(_)
+}
 
 pub type Flaw =
   | clues_dont_match_entries
   | leading_zero
   | false_clue
   | unfair_move
+  | no_opening
   | unsolved
   | gives_answer_away
 
@@ -42,6 +64,7 @@ pub fn Puzzle.checked(
 
   if not moves.all(move => is_fair(move, shape, clues)) { fail Flaw.unfair_move }
   worked = attack.follow(clues, moves, grade.limit) else fail Flaw.unfair_move
+  if not (worked.steps.first() is some(step) and is_opening(step.move)) { fail Flaw.no_opening }
   if not worked.solves(clues) { fail Flaw.unsolved }
   if not decoys.need_crossings(clues, solution) { fail Flaw.gives_answer_away }
 

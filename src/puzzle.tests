@@ -40,3 +40,7 @@ test "a clue that gives its answer away is refused" {
   clues[1].rule = :alone(:multiple_of(621))
   expect check(clues, moves_for(clues)) fails Flaw.gives_answer_away
 }
+
+test "an attack with no first step is refused" {
+  expect check(ring_clues(), []) fails Flaw.no_opening
+}

@@ -9,6 +9,10 @@ pub type Marks = [Bool; 10]
 
 // Returns the digit that the reader has written in, once it's the only one left.
 pub fn written(marks: Marks) -> Digit? {
+  claim if result is some(known) {
+    every digit in 0..10 { marks[digit] == (digit == known) }
+  }
+
   if marks.count(is_possible => is_possible) == 1 { marks.find(true) } else { none }
 }
 
@@ -32,8 +36,23 @@ pub type Worksheet {
   marks: [Marks; grid.square_count] = [[true; 10]; grid.square_count],
 }
 
+// Nothing on the worksheet rules this filling out.
+pub spec fn Worksheet.allows(self, filling: Filling) -> Bool {
+  (every square in 0..grid.square_count { @marks[square][filling[square]] })
+    and every entry, list in @lists { list.has(entry.read(filling)) }
+}
+
+// The filling keeps the rules that the move relies on.
+pub spec fn Move.is_valid_for(self, filling: Filling) -> Bool {
+  filling[@entry.first] != 0 and if @clue is some(clue) { clue.is_true_of(filling) }
+}
+
 // All that the reader knows at first is that no entry begins with zero.
 pub fn Worksheet.new(entries: [Entry]) -> Worksheet {
+  claim every filling: Filling {
+    if every entry in entries { filling[entry.first] != 0 } { result.allows(filling) }
+  }
+
   var sheet = Worksheet {}
   for entry in entries { sheet.marks[entry.first][0] = false }
   sheet
@@ -42,6 +61,17 @@ pub fn Worksheet.new(entries: [Entry]) -> Worksheet {
 // Works out where a move leads. Returns none if its clue needs an entry that has no list yet, or if
 // it would take more than `limit` candidates.
 pub fn Worksheet.consider(self, move: Move, limit: Size) -> Step? {
+  claim if result is some(step) {
+    step.move == move and step.kept.size <= step.fitting.size <= step.listed.size <= limit
+  }
+
+  // A step never strikes out a number that could be the answer.
+  claim every filling: Filling {
+    if result is some(step) and @allows(filling) and move.is_valid_for(filling) {
+      step.kept.has(move.entry.read(filling))
+    }
+  }
+
   entry = move.entry
   pattern = @pattern(move)
   earlier: read List<Number>? = @lists.get(entry)
@@ -62,6 +92,12 @@ pub fn Worksheet.consider(self, move: Move, limit: Size) -> Step? {
 
 // Keeps a step's list, and rubs out the digits that none of its numbers has.
 pub fn Worksheet.record(edit self, step: Step) {
+  claim every filling: Filling {
+    if (old self).allows(filling) and step.kept.has(step.move.entry.read(filling)) {
+      @allows(filling)
+    }
+  }
+
   entry = step.move.entry
   @lists[entry] = step.kept
   for place in 0..entry.length {
@@ -76,6 +112,12 @@ pub fn Worksheet.options(self, square: Square) -> Int {
 }
 
 pub fn Worksheet.is_settled(self, entry: Entry) -> Bool {
+  claim every one: Filling {
+    every other: Filling {
+      if result and @allows(one) and @allows(other) { entry.read(one) == entry.read(other) }
+    }
+  }
+
   for place in 0..entry.length {
     if written(@marks[entry.square(place)]) is none { return false }
   }
@@ -87,6 +129,11 @@ pub fn Worksheet.is_settled(self, entry: Entry) -> Bool {
 // squares, say, can skip to those that start or end the right way. But to find the ones like _2_
 // they have to list them all.
 fn Worksheet.pattern(self, move: Move) -> List<Digit?> {
+  claim result.size == move.entry.length
+  claim every place, digit in result {
+    digit is none or digit == written(@marks[move.entry.square(place)])
+  }
+
   digits = move.entry.squares().map(square => written(@marks[square]))
   clue = move.clue else return digits
   if not clue.rule.is_sequence() { return digits }
@@ -100,10 +147,43 @@ fn Worksheet.pattern(self, move: Move) -> List<Digit?> {
   })
 }
 
+spec fn digit_in(entry: Entry, filling: Filling, place: Int) -> Int {
+  filling.get(entry.first + place * entry.direction.stride) else 0
+}
+
+spec fn fits(pattern: [Digit?], entry: Entry, filling: Filling) -> Bool {
+  pattern.size == entry.length
+    and digit_in(entry, filling, 0) != 0
+    and every place, digit in pattern {
+      if digit is some(known) { known == digit_in(entry, filling, place) }
+    }
+}
+
+// The number that the entry's first `count` digits make.
+spec fn stem(entry: Entry, filling: Filling, count: Int) -> Int {
+  if count <= 0 {
+    0
+  } else {
+    10 * stem(entry, filling, count - 1) + digit_in(entry, filling, count - 1)
+  }
+}
+
 // Returns every number that fits the pattern. A blank in front is never zero.
 fn numbers_like(pattern: [Digit?]) -> List<Number> {
+  claim every entry: Entry {
+    every filling: Filling {
+      if fits(pattern, entry, filling) { result.has(entry.read(filling)) }
+    }
+  }
+
   var pool: List<Number> = [0]
   for place, known in pattern {
+    invariant every entry: Entry {
+      every filling: Filling {
+        if fits(pattern, entry, filling) { pool.has(stem(entry, filling, place)) }
+      }
+    }
+
     low = known else if place == 0 { 1 } else { 0 }
     pool = numbers.with_another_digit(pool, low, known else 9)
   }
@@ -112,6 +192,9 @@ fn numbers_like(pattern: [Digit?]) -> List<Number> {
 }
 
 fn Worksheet.has_room_for(self, entry: Entry, number: Number) -> Bool {
+  claim result
+    == every place in 0..entry.length { @marks[entry.square(place)][entry.digit(number, place)] }
+
   for place in 0..entry.length {
     if not @marks[entry.square(place)][entry.digit(number, place)] { return false }
   }
@@ -122,6 +205,16 @@ fn Worksheet.has_room_for(self, entry: Entry, number: Number) -> Bool {
 // Returns the numbers in `pool` with which the clue could hold. A clue that joins three entries has
 // the reader try pairs from two lists, and those count against the limit too.
 fn Worksheet.sift(self, entry: Entry, pool: [Number], clue: Clue, limit: Size) -> List<Number>? {
+  claim if result is some(fitting) { fitting.size <= pool.size }
+  claim every filling: Filling {
+    if result is some(fitting)
+        and @allows(filling)
+        and clue.is_true_of(filling)
+        and pool.has(entry.read(filling)) {
+      fitting.has(entry.read(filling))
+    }
+  }
+
   match clue.rule {
     :alone(property) if entry == clue.entry => pool.filter(number => property.holds(number))
     :linked(link, other) if entry == clue.entry =>
