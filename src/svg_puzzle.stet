@@ -4,7 +4,7 @@ import ./puzzle { Puzzle }
 import ./svg_page { gap, note }
 
 pub fn picture(made: Puzzle) -> Text {
-  box = min(88, 456 / made.shape.side)
+  box = min(88, 416 / made.shape.side)
   svg_page.document("Cross-Number", [
     svg_page.masthead("Cross-Number", made.grade.title),
     svg_page.stacked(explain.instructions.map(line => note(line))),
