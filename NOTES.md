@@ -19,3 +19,17 @@
 5. The key's order of attack works from an empty grid to a full one, with no guess, and no step lists
    more candidates than the grade allows.
 6. The clues give no answer away: nothing is settled without the crossings.
+
+## Other rules that a user would notice
+- A grid looks the same upside down, is all in one piece, and is at most a third blocks. Of any two
+  neighboring squares in an entry, at least one is crossed.
+- No two answers in a puzzle are the same, though the reader never needs to know that.
+- At least one clue mentions another entry, and no two clues relate the same pair of entries.
+- A number counts as a multiple, a factor and a rearrangement of itself. The filling is unique even on
+  that wide reading, and no answer relies on it.
+- Easy puzzles leave out triangular and Fibonacci numbers, digit products, rearrangements, and squares,
+  roots, multiples and factors of other entries. Only hard ones multiply two entries.
+- A prime has at most three digits, or two in an easy puzzle.
+- The key may use a clue backward, to narrow an entry that the clue mentions.
+- The key stops once every square is known, so now and then a clue goes unused and serves as a check.
+- `--svg` and `--key-svg` replace existing files, and are refused if they name the same one.
