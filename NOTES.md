@@ -21,9 +21,9 @@
 6. The clues give no answer away: nothing is settled without the crossings.
 
 ## Other rules that a user would notice
-- A grid looks the same upside down, is all in one piece, and is at most a third blocks. Of any two
-  neighboring squares in an entry, at least one is crossed.
-- No two answers in a puzzle are the same, though the reader never needs to know that.
+- A grid looks the same upside down, is all in one piece, and has some blocks, up to a third of it.
+  Of any two neighboring squares in an entry, at least one is crossed.
+- No two answers in a puzzle are the same, and none has two zeros. The reader never needs to know that.
 - At least one clue mentions another entry, and no two clues relate the same pair of entries.
 - A number counts as a multiple, a factor and a rearrangement of itself. The filling is unique even on
   that wide reading, and no answer relies on it.

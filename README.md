@@ -43,7 +43,7 @@ is printed.
 **Checked on every puzzle, by code that's only tested:**
 - Without the crossings, the clues leave every entry at least two answers.
 - A clue that joins three entries never has the reader try more pairs than the grade allows.
-- A medium or hard puzzle can't be solved with the shorter lists of the grade below.
+- A medium or hard puzzle can't be finished by such steps with the shorter lists of the grade below.
 
 **Only tested:**
 - That the words of each clue say what the program means by it. The arithmetic of primes, digit sums

@@ -30,7 +30,7 @@ type Draft {
   planted: List<Kind> = [],
 }
 
-// Returns none if the crossings force an answer to be repeated.
+// Returns none if the crossings force an answer that's repeated or too round.
 fn draft(shape: Grid, grade: Grade, edit rng: random.Rng) -> Draft? {
   var current = Draft {}, waiting = copy shape.entries
   rng.shuffle(edit waiting)
@@ -76,7 +76,17 @@ fn Draft.numbers_for(self, entry: Entry, shape: Grid) -> List<Number> {
   }
 
   used = @done.map(other => other.read(@filling))
-  pool.filter(number => not used.has(number))
+  pool.filter(number => not used.has(number) and zero_count(entry, number) <= 1)
+}
+
+// Round numbers are related in so many ways that they'd take over the grid, and they're no fun.
+fn zero_count(entry: Entry, number: Number) -> Int {
+  var count = 0
+  for place in 0..entry.length {
+    if entry.digit(number, place) == 0 { count += 1 }
+  }
+
+  count
 }
 
 // Picks a number from the pool that some clue fits, favoring kinds that the grid has few of.

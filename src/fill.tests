@@ -8,6 +8,7 @@ test "answers are all different, none begins with zero, and most have a good clu
 
   expect Set.of(shape.entries.map(entry => entry.read(filling))).size == shape.entries.size
   expect shape.entries.all(entry => filling[entry.first] != 0)
+  expect shape.entries.all(entry => "{entry.read(filling)}".count("0") <= 1)
 
   notable_count = shape.entries.count(
     entry => catalog.offers(entry, shape.entries, filling, grade)

@@ -55,7 +55,8 @@ fn is_connected(shape: Grid) -> Bool {
   reached.size == shape.entries.size
 }
 
-// Blocks take a third of the grid at most, and never a whole row, a whole column or a 2 by 2 patch.
+// There are some blocks, but they take a third of the grid at most, and never a whole row, a whole
+// column or a 2 by 2 patch.
 fn is_evenly_spread(shape: Grid) -> Bool {
   var blocks = List<Square>()
   for row in 0..shape.side {
@@ -65,7 +66,7 @@ fn is_evenly_spread(shape: Grid) -> Bool {
     }
   }
 
-  3 * blocks.size <= shape.side * shape.side and blocks.all(block => {
+  0 < 3 * blocks.size <= shape.side * shape.side and blocks.all(block => {
     row = grid.row_of(block)
     column = grid.column_of(block)
     in_row = blocks.count(other => grid.row_of(other) == row)

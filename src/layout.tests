@@ -17,6 +17,7 @@ test "a grid of any size looks the same upside down, and every entry is crossed"
 test "poor grids are passed over" {
   expect is_handsome(grid_of(["000#", "0000", "0000", "#000"]))
   expect not is_handsome(grid_of(["0000", "0##0", "0##0", "0000"]))
+  expect not is_handsome(grid_of(["0000", "0000", "0000", "0000"]))
   expect not is_connected(grid_of(["0000#", "000#0", "00#00", "0#000", "#0000"]))
   expect not is_evenly_spread(grid_of(["0000", "0000", "0000", "####"]))
   expect not is_evenly_spread(grid_of(["00##", "00##", "0000", "0000"]))
