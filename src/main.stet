@@ -36,14 +36,19 @@ fn has_one_file_for_both(options: Options) -> Bool {
     and io.is_within(key.path(), puzzle.path())
 }
 
+fn refuse_one_file() -> u8 {
+  cli.report(cli.invalid("crossnumber", "--svg and --key-svg need separate files"))
+}
+
 fn run(options: Options) -> u8 {
-  if has_one_file_for_both(options) {
-    return cli.report(cli.invalid("crossnumber", "--svg and --key-svg need separate files"))
-  }
+  if has_one_file_for_both(options) { return refuse_one_file() }
 
   seed = options.seed else fresh_seed()
   made = setter.make(options.size, options.grade, seed)
   if options.svg is some(file) { io.save(file.path(), svg_puzzle.picture(made)) }
+
+  // A link to a file that didn't exist only shows where it leads once that file has been saved.
+  if has_one_file_for_both(options) { return refuse_one_file() }
   if options.key_svg is some(file) { io.save(file.path(), svg_key.picture(made, seed)) }
 
   var text = text_sheet.puzzle_text(made)

@@ -19,3 +19,14 @@ code=0
 test $code = 2
 test ! -s out
 test ! -e page.svg
+
+# Nor may the key replace the puzzle through a link, even to a file that isn't there yet.
+ln -s page.svg link.svg
+for names in "--svg page.svg --key-svg link.svg" "--svg link.svg --key-svg page.svg"; do
+  code=0
+  "$PROGRAM" --size 3 --seed 5 $names > out 2> err || code=$?
+  test $code = 2
+  test ! -s out
+  grep -q "<title>Cross-Number</title>" page.svg
+  rm page.svg
+done
