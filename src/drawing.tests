@@ -1,0 +1,138 @@
+// Reads an SVG picture back as shapes at their places on the page. It refuses any element or
+// attribute that it doesn't know, since that might move or hide something.
+import html
+
+pub data Point { x: Int, y: Int }
+
+// `layer` is a shape's place in the order of painting.
+pub data Rect { corner: Point, width: Int, height: Int, fill: Text, is_ruled: Bool, layer: Int }
+pub data Writing { at: Point, words: Text, size: Int, fill: Text, layer: Int }
+
+pub data Drawing {
+  width: Int = 0,
+  height: Int = 0,
+  rects: List<Rect> = [],
+  writings: List<Writing> = [],
+  discs: List<Point> = [],
+  strokes: List<(Point, Point)> = [],
+}
+
+pub fn Rect.has(self, point: Point) -> Bool {
+  0 < point.x - @corner.x < @width and 0 < point.y - @corner.y < @height
+}
+
+const known_attributes: List<Text> = (
+  "xmlns viewbox transform x y width height rx cx cy r d fill fill-opacity stroke stroke-width "
+    + "font-family font-size font-weight text-anchor"
+).words().map(word => "{word}")
+
+fn whole_numbers(text: Str) -> List<Int> {
+  text.words().map(word => word.to_int() else panic("it isn't a whole number"))
+}
+
+// An attribute that's left out is 0.
+fn number(tag: html.Tag, name: Str) -> Int { whole_numbers(tag.get(name) else "0")[0] }
+
+fn Point.moved(self, x: Int, y: Int) -> Point { Point { x: @x + x, y: @y + y } }
+
+fn origin_of(tag: html.Tag, outer: Point) -> Point {
+  transform = tag.get("transform") else return outer
+  [x, y] = whole_numbers(transform.trim_prefix("translate(").trim_suffix(")"))
+    else panic("it isn't a translation")
+  outer.moved(x, y)
+}
+
+// An element that hasn't been closed yet.
+type Open { name: Text, origin: Point, fill: Text }
+
+pub fn read(svg: Str) -> Drawing {
+  var drawing = Drawing {}
+  var open: List<Open> = [Open { name: "", origin: Point { x: 0, y: 0 }, fill: "black" }]
+  for layer, token in html.tokens(svg) {
+    outer = open[open.size - 1]
+    match token {
+      :start(tag) => {
+        expect tag.attributes.all(((name, _)) => known_attributes.has(name))
+        origin = origin_of(tag, outer.origin)
+        inner = Open { name: tag.name, origin, fill: tag.get("fill") else outer.fill }
+        drawing.add(tag, inner, layer)
+        if not tag.is_self_closing { open.push(inner) }
+      }
+      :end(name) => expect open.pop()?.name == name
+      :text(words) => if outer.name == "text" {
+        drawing.writings[drawing.writings.size - 1].words += words
+      } else {
+        expect words.is_blank() or outer.name == "title"
+      }
+      :comment(_) => panic("a comment could hide an answer")
+    }
+  }
+
+  expect open.size == 1
+  drawing.writings.retain(writing => not writing.words.is_empty())
+  drawing
+}
+
+fn Drawing.add(edit self, tag: html.Tag, element: Open, layer: Int) {
+  at = element.origin.moved(number(tag, "x"), number(tag, "y"))
+  width = number(tag, "width")
+  height = number(tag, "height")
+  match tag.name {
+    "g" | "title" => {}
+    "svg" => {
+      expect tag.get("viewbox") == "0 0 {width} {height}"
+      @width = width
+      @height = height
+    }
+    "rect" => {
+      is_ruled = tag.get("stroke") is not none
+      @rects.push(Rect { corner: at, width, height, fill: element.fill, is_ruled, layer })
+    }
+    "text" => @writings.push(Writing {
+      at,
+      words: "",
+      size: number(tag, "font-size"),
+      fill: element.fill,
+      layer,
+    })
+    "circle" => @discs.push(at.moved(number(tag, "cx"), number(tag, "cy")))
+    "path" => {
+      [x, y, end_x, end_y] = whole_numbers(
+        (tag.get("d") else "").trim_prefix("M").replace("L", " ")
+      ) else panic("it isn't one straight line")
+      @strokes.push((at.moved(x, y), at.moved(end_x, end_y)))
+    }
+    else => panic("the element is unknown")
+  }
+}
+
+// Returns the writing in reading order: from the top down, and then from left to right.
+pub fn Drawing.writing_where(self, is_wanted: fn(Point) -> Bool) -> List<Writing> {
+  @writings
+    .filter(writing => is_wanted(writing.at))
+    .sorted_by(writing => (writing.at.y, writing.at.x))
+}
+
+// Nothing is written in the page's margins, under a later shape, or in its background's color.
+pub fn Drawing.expect_legible(self) {
+  for writing in @writings {
+    expect 50 <= writing.at.x <= @width - 50 and 50 <= writing.at.y <= @height - 50
+    expect writing.size >= 11 and writing.fill != "none"
+    ground = @rects.last_where(rect => rect.fill != "none" and rect.has(writing.at))
+      else panic("the page has no background")
+    is_on_disc =
+      @discs.any(disc => (disc.x - writing.at.x).abs() + (disc.y - writing.at.y).abs() < 10)
+    expect ground.layer < writing.layer and (ground.fill != writing.fill or is_on_disc)
+  }
+}
+
+test "a shape is placed by all the groups around it" {
+  drawing = read("""
+    <svg width="90" height="80" viewBox="0 0 90 80" fill="red"><g transform="translate(10 20)">
+    <g transform='translate(1 2)'><text x="3" y="4" font-size="12">A &amp; B</text></g>
+    <path d="M0 5L6 0"/></g></svg>
+    """)
+  expect drawing.writings is [Writing { words: "A & B", fill: "red", .. }]
+  expect drawing.writings[0].at == Point { x: 14, y: 26 }
+  expect drawing.strokes == [(Point { x: 10, y: 25 }, Point { x: 16, y: 20 })]
+}

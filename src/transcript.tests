@@ -1,0 +1,110 @@
+// Copies a picture out as text, going only by where things are on the page. If that gives the
+// printed text, then all that the contestant's tests show of the text holds for the picture too.
+import ./drawing { Drawing, Point, Rect, Writing }
+import ./grades { Grade }
+import ./puzzle { Puzzle }
+import ./setter
+import ./svg_puzzle
+import ./text_sheet
+
+fn words_of(writings: [Writing]) -> List<Text> { writings.map(writing => writing.words) }
+
+// The grid's outline is the largest ruled rectangle.
+fn frame(page: Drawing) -> Rect {
+  page.rects.filter(rect => rect.is_ruled).max_by(rect => rect.width) else panic("there's no grid")
+}
+
+// Returns the grid's squares row by row, having seen that they tile its outline.
+pub fn squares(page: Drawing) -> List<List<Rect>> {
+  outline = frame(page)
+  boxes = page.rects
+    .filter(rect => rect.is_ruled and rect != outline)
+    .sorted_by(rect => (rect.corner.y, rect.corner.x))
+  side = boxes.size.isqrt()
+  for at, box in boxes {
+    expect box.width == box.height and side * box.width == outline.width == outline.height
+    expect box.corner.x == outline.corner.x + at % side * box.width
+    expect box.corner.y == outline.corner.y + at / side * box.height
+  }
+
+  boxes.chunks(side).map(row => copy row)
+}
+
+// Returns what's written in the left, middle and right thirds of a square.
+pub fn thirds(page: Drawing, box: Rect) -> List<Text> {
+  inside = page.writing_where(point => box.has(point))
+  List.filled_by(3, third => {
+    words_of(inside.filter(writing => 3 * (writing.at.x - box.corner.x) / box.width == third))
+      .join(" ")
+  })
+}
+
+fn grid_lines(page: Drawing) -> List<Text> {
+  rows = squares(page)
+  rule = "+" + "-----+".repeat(rows.size)
+  var lines: List<Text> = [rule]
+  for row in rows {
+    var upper = "|", lower = "|"
+    for box in row {
+      [label, digit, _] = thirds(page, box) else panic("there are three")
+      upper += if box.fill == "none" { "{label.pad_end(5)}|" } else { "#####|" }
+      lower += if box.fill == "none" { "  {digit.pad_end(3)}|" } else { "#####|" }
+    }
+
+    lines += [upper, lower, rule]
+  }
+
+  lines
+}
+
+// Returns the writing in the left column and in the right, between two heights.
+fn columns(page: Drawing, top: Int, bottom: Int) -> List<List<Writing>> {
+  [true, false].map(
+    is_left => page.writing_where(at => top < at.y < bottom and (2 * at.x < page.width) == is_left)
+  )
+}
+
+fn clue_lines(page: Drawing, bottom: Int) -> List<Text> {
+  outline = frame(page)
+  var lines = List<Text>()
+  for column in columns(page, outline.corner.y + outline.height, bottom) {
+    lines += ["", column[0].words]
+    var previous = column[0].at.y
+    for line in column[1..].chunks_by(writing => writing.at.y) {
+      expect line[0].at.y - previous >= line[0].size
+      previous = line[0].at.y
+      lines.push("{line[0].words.pad_start(3)}. {words_of(line[1..]).join(" = ")}")
+    }
+  }
+
+  lines
+}
+
+fn above_grid(page: Drawing) -> List<Text> {
+  top = frame(page).corner.y
+  words_of(page.writing_where(at => at.y < top))
+}
+
+pub fn expect_puzzle_matches_text(made: Puzzle) {
+  page = drawing.read(svg_puzzle.picture(made))
+  page.expect_legible()
+  head = above_grid(page)
+  lines = [head[0].upper_ascii(), ""]
+    + head[2..]
+    + [""]
+    + grid_lines(page)
+    + clue_lines(page, page.height)
+  expect lines.join("\n") + "\n" == text_sheet.puzzle_text(made)
+  expect head[1].lower_ascii() == made.grade.name
+
+  // There's nothing on the page besides, such as a digit in a corner or beside the grid.
+  label_count = Set.of(made.shape.entries.map(entry => entry.label)).size
+  expect page.writings.size == head.size + label_count + 2 + 2 * made.clues.size
+}
+
+test "a puzzle's picture has the same grid and clues as its text" {
+  set_time_limit(120s)
+  (side, grade) =
+    each((3, Grade.hard), (4, :medium), (5, :hard), (6, :medium), (7, :easy), (8, :easy))
+  expect_puzzle_matches_text(setter.make(side, grade, 2))
+}
