@@ -113,6 +113,10 @@ pub fn Drawing.writing_where(self, is_wanted: fn(Point) -> Bool) -> List<Writing
     .sorted_by(writing => (writing.at.y, writing.at.x))
 }
 
+pub fn Drawing.is_on_disc(self, point: Point) -> Bool {
+  @discs.any(center => (center.x - point.x).abs() + (center.y - point.y).abs() < 10)
+}
+
 // Nothing is written in the page's margins, under a later shape, or in its background's color.
 pub fn Drawing.expect_legible(self) {
   for writing in @writings {
@@ -120,9 +124,7 @@ pub fn Drawing.expect_legible(self) {
     expect writing.size >= 11 and writing.fill != "none"
     ground = @rects.last_where(rect => rect.fill != "none" and rect.has(writing.at))
       else panic("the page has no background")
-    is_on_disc =
-      @discs.any(disc => (disc.x - writing.at.x).abs() + (disc.y - writing.at.y).abs() < 10)
-    expect ground.layer < writing.layer and (ground.fill != writing.fill or is_on_disc)
+    expect ground.layer < writing.layer and (ground.fill != writing.fill or @is_on_disc(writing.at))
   }
 }
 

@@ -4,6 +4,7 @@ import ./drawing { Drawing, Point, Rect, Writing }
 import ./grades { Grade }
 import ./puzzle { Puzzle }
 import ./setter
+import ./svg_key
 import ./svg_puzzle
 import ./text_sheet
 
@@ -80,6 +81,56 @@ fn clue_lines(page: Drawing, bottom: Int) -> List<Text> {
   lines
 }
 
+// A step is all the writing from its numbered disc down to the next one in that column.
+fn step_lines(page: Drawing, top: Int) -> List<Text> {
+  var lines = List<Text>()
+  for column in columns(page, top, page.height) {
+    var steps = List<List<Writing>>()
+    for writing in column {
+      if page.is_on_disc(writing.at) { steps.push([]) }
+      steps[steps.size - 1].push(writing)
+    }
+
+    for step in steps { lines += one_step(page, step) }
+  }
+
+  lines
+}
+
+// A candidate is written on a small tile of its own.
+fn tile_under(page: Drawing, writing: Writing) -> Rect? {
+  page.rects.first_where(rect => rect.width < 50 and rect.has(writing.at))
+}
+
+fn one_step(page: Drawing, step: [Writing]) -> List<Text> {
+  var reason = List<Text>(), remarks = List<Text>()
+  var listed = List<Text>(), kept = List<Text>(), answers = List<Text>()
+  for writing in step[2..] {
+    tile = tile_under(page, writing) else {
+      words = writing.words.replace("□", "_")
+      if listed.is_empty() { reason.push(words) } else { remarks.push(words) }
+      continue
+    }
+
+    listed.push(writing.words)
+    is_struck = page.strokes.any(((from, to)) => tile.has(from) and tile.has(to))
+    if not is_struck { kept.push(writing.words) }
+    if writing.fill == "white" { answers.push(writing.words) }
+  }
+
+  var details: List<Text> = ["Candidates: {listed.join(" ")}"]
+  details += remarks.join(" ").replace(". ", ".\n").lines().map(remark => "{remark}")
+  if not answers.is_empty() {
+    expect answers == kept
+    details.push("Answer: {answers.join(" ")}")
+  } else if kept != listed {
+    details.push("Keep: {kept.join(" ")}")
+  }
+
+  title = "{step[0].words.pad_start(3)}. {step[1].words}: {reason.join(" ")}"
+  [title] + details.map(detail => "     {detail}")
+}
+
 fn above_grid(page: Drawing) -> List<Text> {
   top = frame(page).corner.y
   words_of(page.writing_where(at => at.y < top))
@@ -102,9 +153,29 @@ pub fn expect_puzzle_matches_text(made: Puzzle) {
   expect page.writings.size == head.size + label_count + 2 + 2 * made.clues.size
 }
 
-test "a puzzle's picture has the same grid and clues as its text" {
+fn expect_key_matches_text(made: Puzzle, seed: Int) {
+  page = drawing.read(svg_key.picture(made, seed))
+  page.expect_legible()
+  heading = page.writings.first_where(writing => writing.words == "Order of attack")
+    else panic("there's no order of attack")
+  promise = page.writing_where(at => at.y > heading.at.y)[0]
+  expect promise.words.starts_with("No list has more than {made.grade.limit} candidates.")
+
+  [grade, size, seed_note] = above_grid(page)[1].lower_ascii().split_text(", ").list()
+    else panic("the corner doesn't say how to make the puzzle again")
+  lines = ["KEY ({size}, {grade}, {seed_note})", ""]
+    + grid_lines(page)
+    + clue_lines(page, heading.at.y)
+    + ["", heading.words]
+    + step_lines(page, promise.at.y)
+  expect lines.join("\n") + "\n" == text_sheet.key_text(made, seed)
+}
+
+test "the pictures have the same grids, clues and steps as the text" {
   set_time_limit(120s)
   (side, grade) =
     each((3, Grade.hard), (4, :medium), (5, :hard), (6, :medium), (7, :easy), (8, :easy))
-  expect_puzzle_matches_text(setter.make(side, grade, 2))
+  made = setter.make(side, grade, 2)
+  expect_puzzle_matches_text(made)
+  expect_key_matches_text(made, 2)
 }
