@@ -1,8 +1,11 @@
 // A contestant who has only the printed page. They read the grid and the clues back from the text,
 // and work out what each clue means in their own way, with none of the program's code.
+import ./drawing
 import ./grades { Grade }
 import ./setter
+import ./svg_key
 import ./text_sheet
+import ./transcript
 
 type Cell = (Int, Int)
 type Question { name: Text, cells: List<Cell>, wording: Text, mentions: List<Text> }
@@ -195,44 +198,166 @@ fn key_answers(key: Str, questions: [Question]) -> Answers {
   answers
 }
 
-fn numbers_after(lines: [Str], prefix: Str) -> List<Int>? {
-  found = try lines.first_where(line => line.starts_with(prefix))
-  found.words().filter_map(word => word.to_int())
+fn numbers_in(sentence: Str) -> List<Int> {
+  sentence.trim_suffix(".").words().filter_map(word => word.trim_suffix(",").to_int())
 }
 
-// Does each step as it's written, and checks that it leaves just what the key says.
-fn follow_key(key: Str, questions: [Question], limit: Int) -> Answers {
-  (_, some(order)) = key.cut_text("Order of attack\n") else panic("there's no order of attack")
-  var lists = Map.of(questions, question => (question.name, question.everything()))
-  var started = Set<Text>()
-  for step in order.replace("\n     ", "|").lines() {
-    lines = step.split('|').list()
-    question = questions.first_where(question => lines[0].contains(". {question.name}: "))
-      else panic("the step names no entry")
-    clue = questions.first_where(other => lines[0].contains("clue to {other.name},")) else question
-    var left = lists[question.name]
-    if lines[0].contains(clue.wording) {
-      others = ([clue.name] + clue.mentions).filter(name => name != question.name)
-      expect started.has_all(Set.of(others))
-      expect product(others.map(name => lists[name].size)) <= limit
-      left = supported(clue, question.name, lists)
-    }
+fn numbers_after(lines: [Str], prefix: Str) -> List<Int>? {
+  numbers_in(try lines.first_where(line => line.starts_with(prefix)))
+}
 
-    listed = numbers_after(lines, "Candidates:") else panic("the step lists nothing")
-    kept = numbers_after(lines, "Keep:") else numbers_after(lines, "Answer:") else listed
-    expect listed.size <= limit and kept.all(number => listed.has(number))
-    expect kept == crossed(question, left, questions, lists)
-    if started.is_empty() { expect listed == question.allowed([]) }
-    if started.has(question.name) { expect listed == lists[question.name] }
-    started.add(question.name)
-    lists[question.name] = kept
+// A digit that's been written in the grid, and the number of the step that settled it.
+type Penciled { digit: Int, step: Int }
+
+// What the contestant has on paper, partway through the key.
+type Paper { lists: Lists, started: Set<Text> = Set(), grid: Map<Cell, Penciled> = Map() }
+
+// As in "4_7".
+fn Paper.digits_of(self, question: Question) -> Text {
+  question.cells
+    .map(cell => if @grid.get(cell) is some(known) { "{known.digit}" } else { "_" })
+    .join("")
+}
+
+// Someone who runs through the squares, the multiples and so on gets no help from a middle digit.
+fn helpful_digits(written: Str, wording: Str) -> Text {
+  is_run = wording.starts_with("A ") and wording != "A palindrome"
+  (some(first), some(last)) = (written.find('_'), written.find_last('_')) else return written
+  if is_run {
+    written[..first] + "_".repeat(last - first) + written[last..]
+  } else {
+    written
+  }
+}
+
+fn is_like(number: Int, pattern: Str) -> Bool {
+  for place, digit in "{number}".bytes {
+    if pattern[place] != '_' and pattern[place] != digit { return false }
   }
 
-  Map.of(questions, question => {
-    [answer] = crossed(question, lists[question.name], questions, lists)
-      else panic("the steps leave a square open")
-    (question.name, answer)
-  })
+  true
+}
+
+// Returns the sentence that ought to open a step, and the list that the step ought to show. `left`
+// has the numbers that the clue allows, if the step uses one.
+fn Paper.opening(self, question: Question, clue: Question?, left: [Int]) -> (Text, List<Int>) {
+  source = match clue {
+    none => ""
+    some(used) if used.name == question.name => used.wording
+    some(used) => "Use the clue to {used.name}, \"{used.wording}\""
+  }
+
+  if @started.has(question.name) {
+    return ("Go back to its list. {source}.".trim_suffix(" ."), @lists[question.name])
+  }
+
+  pattern = helpful_digits(@digits_of(question), clue?.wording else "")
+  listed = left.filter(number => is_like(number, pattern))
+  if clue is none { return ("The grid has {pattern}.", listed) }
+  (
+    if pattern.trim_chars("_").is_empty() { "{source}." } else { "{source}, like {pattern}." },
+    listed,
+  )
+}
+
+// Checks a remark such as "The last digit must be 0 or 1, because of 3 Across." against that other
+// entry's list, and returns the numbers that it leaves.
+fn Paper.obey(
+  self,
+  remark: Str,
+  question: Question,
+  questions: [Question],
+  numbers: [Int],
+) -> List<Int> {
+  (demand, some(cause)) = remark.cut_text(", because of ") else panic("the remark makes no sense")
+  words = demand.words().list()
+  cell = match words[1] {
+    "first" => question.cells[0]
+    "second" => question.cells[1]
+    "third" => question.cells[2]
+    "last" => question.cells[question.cells.size - 1]
+    else => panic("the remark names no digit")
+  }
+
+  other = questions.first_where(other => cause == "{other.name}.") else panic("it names no entry")
+  expect other.name != question.name and other.cells.has(cell)
+  possible = Set.of(@lists[other.name].filter_map(number => other.digit_at(number, cell)))
+  named = numbers_in(demand)
+  is_required = words[3] == "must"
+  if is_required {
+    expect named == possible.keys().sorted() and not demand.contains(" and ")
+  } else {
+    expect words[3] == "can't" and not possible.has_any(Set.of(named))
+  }
+
+  numbers.filter(
+    number => named.any(digit => question.digit_at(number, cell) == digit) == is_required
+  )
+}
+
+// Writes in each digit that all of an entry's candidates share.
+fn Paper.keep(edit self, question: Question, kept: [Int], step: Int) {
+  @started.add(question.name)
+  @lists[question.name] = kept
+  for cell in question.cells {
+    if Set.of(kept.filter_map(number => question.digit_at(number, cell))).keys() is [digit] {
+      expect @grid.get_or_insert(cell, Penciled { digit, step }).digit == digit
+    }
+  }
+}
+
+// Does a step as it's written, and checks that every sentence is true, and that they account for
+// each candidate that's struck out.
+fn Paper.take_step(edit self, step: Int, lines: [Str], questions: [Question], limit: Int) {
+  (title, some(reason)) = lines[0].trim().cut_text(": ") else panic("the step has no title")
+  question = questions.first_where(question => title == "{step}. {question.name}")
+    else panic("the step names no entry")
+  owner = questions.first_where(other => reason.contains("clue to {other.name},")) else question
+  clue: Question? = if reason.contains(owner.wording) { owner } else { none }
+  var left = @lists[question.name]
+  if clue is some(used) {
+    others = ([used.name] + used.mentions).filter(name => name != question.name)
+    expect others.size == used.mentions.size and @started.has_all(Set.of(others))
+    expect product(others.map(name => @lists[name].size)) <= limit
+    left = supported(used, question.name, @lists)
+  }
+
+  listed = numbers_after(lines, "Candidates:") else panic("the step lists nothing")
+  kept = numbers_after(lines, "Keep:") else numbers_after(lines, "Answer:") else listed
+  expect ("{reason}", listed) == @opening(question, clue, left)
+  expect listed.size <= limit
+  expect kept == crossed(question, left, questions, @lists)
+  expect lines.any(line => line.starts_with("Answer:")) == (kept.size == 1)
+
+  var standing = copy listed, to_write: Text? = none
+  for line in lines[2..] {
+    if line.starts_with("The clue leaves ") {
+      standing.retain(number => left.has(number))
+      expect numbers_in(line) == standing
+    } else if line.strip_prefix("Write in ") is some(digits_shown) {
+      to_write = digits_shown.trim_suffix(".")
+    } else if not line.starts_with("Keep:") and not line.starts_with("Answer:") {
+      fewer = @obey(line, question, questions, standing)
+      expect fewer.size < standing.size
+      standing = fewer
+    }
+  }
+
+  expect standing == kept
+  written_before = @digits_of(question)
+  @keep(question, kept, step)
+  written = @digits_of(question)
+  expect to_write == if kept.size > 1 and written != written_before { written } else { none }
+}
+
+fn follow_key(key: Str, questions: [Question], limit: Int) -> Paper {
+  (_, some(order)) = key.cut_text("Order of attack\n") else panic("there's no order of attack")
+  var paper = Paper { lists: Map.of(questions, question => (question.name, question.everything())) }
+  for at, step in order.replace("\n     ", "|").lines() {
+    paper.take_step(at + 1, step.split('|').list(), questions, limit)
+  }
+
+  paper
 }
 
 fn sit_the_contest(side: Int, grade: Grade, seed: Int) {
@@ -261,7 +386,17 @@ fn sit_the_contest(side: Int, grade: Grade, seed: Int) {
     :hard => 24
   }
 
-  expect follow_key(key, questions, limit) == answers
+  paper = follow_key(key, questions, limit)
+  for question in questions {
+    expect paper.digits_of(question) == "{answers[question.name]}"
+  }
+
+  // In the key's picture, the small number in each square is the step that settles it.
+  page = drawing.read(svg_key.picture(made, seed))
+  boxes = transcript.squares(page)
+  for (row, column), penciled in paper.grid {
+    expect transcript.thirds(page, boxes[row][column])[2] == "{penciled.step}"
+  }
 }
 
 test "a contestant finds just the key's filling of a small puzzle, and can follow the key" {
