@@ -8,6 +8,7 @@ const page_width = 794
 const page_height = 1123
 const margin = 52
 pub const text_width = page_width - 2 * margin
+pub const text_height = page_height - 2 * margin
 pub const column_width = 330
 
 pub const ink = "#1d2433"
@@ -20,6 +21,8 @@ pub data Block { height: Int, markup: Html }
 pub fn gap(height: Int) -> Block { Block { height, markup: "" } }
 
 pub fn stacked(blocks: [Block]) -> Block {
+  claim result.height == blocks.sum(block => block.height)
+
   var height = 0, parts = List<Html>()
   for block in blocks {
     parts.push("<g transform='translate(0 {height})'>{block.markup}</g>\n")
@@ -79,6 +82,8 @@ pub fn note(words: Str) -> Block {
 
 // Draws the grid in the middle of the page. `contents` draws inside one white square.
 pub fn grid_block(shape: Grid, box: Int, contents: fn(Square) -> Html) -> Block {
+  claim result.height == box * shape.side
+
   left = (text_width - box * shape.side) / 2
   var squares = List<Html>()
   for row in 0..shape.side {

@@ -138,6 +138,7 @@ fn above_grid(page: Drawing) -> List<Text> {
 
 pub fn expect_puzzle_matches_text(made: Puzzle) {
   page = drawing.read(svg_puzzle.picture(made))
+  expect (page.width, page.height) == (794, 1123)  // That's A4, at 96 pixels to the inch.
   page.expect_legible()
   head = above_grid(page)
   lines = [head[0].upper_ascii(), ""]
