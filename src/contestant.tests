@@ -1,7 +1,9 @@
 // A contestant who has only the printed page. They read the grid and the clues back from the text,
 // and work out what each clue means in their own way, with none of the program's code.
+import ./decoys
 import ./drawing
 import ./grades { Grade }
+import ./puzzle { Puzzle }
 import ./setter
 import ./svg_key
 import ./text_sheet
@@ -107,6 +109,10 @@ fn Question.allowed(self, given: [Int]) -> List<Int> {
   }
 
   found.filter(n => 10.pow(@cells.size - 1) <= n < 10.pow(@cells.size))
+}
+
+fn Question.is_true_of(self, answers: Answers) -> Bool {
+  @allowed(@mentions.map(name => answers[name])).has(answers[@name])
 }
 
 fn arrangements(pile: [Int]) -> List<Int> {
@@ -360,6 +366,21 @@ fn follow_key(key: Str, questions: [Question], limit: Int) -> Paper {
   paper
 }
 
+// The program suggests other answers, and the contestant holds them to the printed clues.
+fn expect_nothing_given_away(made: Puzzle, questions: [Question], answers: Answers) {
+  var varied = Set<Text>()
+  for decoy in decoys.find(made.clues, made.solution) else [] {
+    others = Map.of(made.shape.entries, entry => (entry.name(), Int(decoy.answer(entry))))
+    for question in questions {
+      changed = ([question.name] + question.mentions).any(name => others[name] != answers[name])
+      if changed { expect question.is_true_of(others) }
+      if others[question.name] != answers[question.name] { varied.add(question.name) }
+    }
+  }
+
+  expect varied == Set.of(answers.keys())
+}
+
 fn sit_the_contest(side: Int, grade: Grade, seed: Int) {
   made = setter.make(side, grade, seed)
   questions = read_questions(text_sheet.puzzle_text(made))
@@ -368,8 +389,7 @@ fn sit_the_contest(side: Int, grade: Grade, seed: Int) {
 
   var lists = Map<Text, List<Int>>()
   for question in questions {
-    expect question.allowed(question.mentions.map(name => answers[name]))
-      .has(answers[question.name])
+    expect question.is_true_of(answers)
     lists[question.name] = if question.mentions.is_empty() {
       question.allowed([])
     } else {
@@ -380,6 +400,7 @@ fn sit_the_contest(side: Int, grade: Grade, seed: Int) {
   }
 
   expect fillings(questions, lists) == [answers]
+  expect_nothing_given_away(made, questions, answers)
   limit = match grade {
     :easy => 6
     :medium => 12

@@ -8,47 +8,48 @@ import ./numbers { Number }
 // How many numbers to try for each entry's decoy. Running out only makes the setter change a clue.
 const patience = 60_000
 
-// Returns true if it finds, for every entry, a decoy in which that entry has another answer.
-pub fn need_crossings(clues: [Clue], filling: Filling) -> Bool {
-  var truth = Search {}, varied = List<Entry>()
+pub type Decoy { answers: [Number; 2 * grid.square_count] = [0; 2 * grid.square_count] }
+
+fn slot(entry: Entry) -> Int { 2 * entry.first + Int(entry.direction) }
+
+pub fn Decoy.answer(self, entry: Entry) -> Number { @answers[slot(entry)] }
+
+// Looks for decoys that, between them, give every entry another answer than the filling's.
+pub fn find(clues: [Clue], filling: Filling) -> List<Decoy>? {
+  var truth = Decoy {}, found = List<Decoy>(), varied = List<Entry>()
   for clue in clues { truth.answers[slot(clue.entry)] = clue.entry.read(filling) }
 
   // Clues that stand alone are the quickest to vary, and their decoys vary other entries too.
   for clue in clues.sorted_by(clue => clue.entries().size) {
     if varied.has(clue.entry) { continue }
-    var search = copy truth
-    if not search.change(clue.entry, clues, none) { return false }
+    var search = Search { decoy: truth }
+    if not search.change(clue.entry, clues, none) { return none }
     varied.extend(search.changed)
+    found.push(search.decoy)
   }
 
-  true
+  found
 }
 
-type Search {
-  answers: [Number; 2 * grid.square_count] = [0; 2 * grid.square_count],
-  changed: List<Entry> = [],
-  tried: Int = 0,
-}
+type Search { decoy: Decoy, changed: List<Entry> = [], tried: Int = 0 }
 
-fn slot(entry: Entry) -> Int { 2 * entry.first + Int(entry.direction) }
-
-fn Search.satisfies(self, clue: Clue) -> Bool { clue.holds(entry => @answers[slot(entry)]) }
+fn Search.satisfies(self, clue: Clue) -> Bool { clue.holds(entry => @decoy.answer(entry)) }
 
 // Gives the entry another answer, which mends the clue `broken`, and then mends whatever that
 // breaks. Each entry is changed once at most. If that fails, the answers are left as they were.
 fn Search.change(edit self, entry: Entry, clues: [Clue], broken: Clue?) -> Bool {
-  original = @answers[slot(entry)]
+  original = @decoy.answer(entry)
   own_clues = clues.filter(clue => clue.entry == entry and clue.rule is :alone(_))
   @changed.push(entry)
   for number in entry.lowest()..=entry.highest() {
     @tried += 1
     if @tried > patience { break }
-    @answers[slot(entry)] = number
+    @decoy.answers[slot(entry)] = number
     if number == original or (broken is some(clue) and not @satisfies(clue)) { continue }
     if own_clues.all(clue => @satisfies(clue)) and @mend(clues) { return true }
   }
 
-  @answers[slot(entry)] = original
+  @decoy.answers[slot(entry)] = original
   _ = @changed.pop()
   false
 }

@@ -56,6 +56,8 @@ pub fn Entry.crosses(self, other: Entry) -> Bool {
 
 // The entry's numbers are those in `lowest()..=highest()`, since none begins with zero.
 pub fn Entry.lowest(self) -> Number {
+  claim result == 10.power(@length - 1)
+
   match @length {
     2 => 10
     3 => 100

@@ -1,7 +1,7 @@
 // A finished puzzle. The setter proposes one, and this module decides whether it keeps the rules.
 import ./attack
 import ./clues { Clue }
-import ./decoys
+import ./decoys { Decoy }
 import ./grades { Grade }
 import ./grid { Filling, Grid }
 import ./worksheet { Move, Step }
@@ -16,12 +16,18 @@ pub type Puzzle {
   // Each entry has one clue, and the solution works.
   claim @clues.map(clue => clue.entry) == @shape.entries
   claim works(@solution, @clues)
+  // No clue mentions an entry that isn't in the grid.
+  claim every clue in @clues {
+    every entry in clue.entries() { @shape.entries.has(entry) }
+  }
   // Any filling that works has the same answers.
   claim every other: Filling {
     if works(other, @clues) {
       every entry in @shape.entries { entry.read(other) == entry.read(@solution) }
     }
   }
+  // Without the crossings, the clues would leave every entry another answer.
+  claim needs_crossings(@clues, @solution)
   // The first step needs no other entry.
   claim @steps.size > 0 and is_opening(@steps[0].move)
   claim every step in @steps { step.kept.size <= step.listed.size <= @grade.limit }
@@ -29,6 +35,22 @@ pub type Puzzle {
 // Every clue is true, and no entry begins with zero.
 spec fn works(filling: Filling, clues: [Clue]) -> Bool {
   every clue in clues { clue.is_true_of(filling) and filling[clue.entry.first] != 0 }
+}
+
+spec fn needs_crossings(clues: [Clue], solution: Filling) -> Bool {
+  every clue in clues {
+    any decoy: Decoy {
+      works_apart(decoy, clues) and decoy.answer(clue.entry) != clue.entry.read(solution)
+    }
+  }
+}
+
+// Every clue is true, and every answer has as many digits as its entry has squares.
+spec fn works_apart(decoy: Decoy, clues: [Clue]) -> Bool {
+  every clue in clues {
+    clue.holds(entry => decoy.answer(entry))
+      and 10.power(clue.entry.length - 1) <= decoy.answer(clue.entry) < 10.power(clue.entry.length)
+  }
 }
 
 fn is_opening(move: Move) -> Bool {
@@ -66,7 +88,8 @@ pub fn Puzzle.checked(
   worked = attack.follow(clues, moves, grade.limit) else fail Flaw.unfair_move
   if not (worked.steps.first() is some(step) and is_opening(step.move)) { fail Flaw.no_opening }
   if not worked.solves(clues) { fail Flaw.unsolved }
-  if not decoys.need_crossings(clues, solution) { fail Flaw.gives_answer_away }
+  found = decoys.find(clues, solution) else fail Flaw.gives_answer_away
+  if not vary_every_entry(found, clues, solution) { fail Flaw.gives_answer_away }
 
   Puzzle { shape, grade, clues, solution, steps: worked.steps }
 }
@@ -74,4 +97,28 @@ pub fn Puzzle.checked(
 // A move may only use what's printed on the puzzle.
 fn is_fair(move: Move, shape: Grid, clues: [Clue]) -> Bool {
   shape.entries.has(move.entry) and if move.clue is some(clue) { clues.has(clue) } else { true }
+}
+
+// The search for decoys is only tested, so this doesn't take its word.
+fn vary_every_entry(found: [Decoy], clues: [Clue], solution: Filling) -> Bool {
+  claim if result { needs_crossings(clues, solution) }
+
+  for decoy in found {
+    if not fools_every_clue(decoy, clues) { return false }
+  }
+
+  clues.all(clue => found.any(decoy => decoy.answer(clue.entry) != clue.entry.read(solution)))
+}
+
+fn fools_every_clue(decoy: Decoy, clues: [Clue]) -> Bool {
+  claim result == works_apart(decoy, clues)
+
+  for clue in clues {
+    if not clue.holds(entry => decoy.answer(entry)) { return false }
+    if not (clue.entry.lowest() <= decoy.answer(clue.entry) <= clue.entry.highest()) {
+      return false
+    }
+  }
+
+  true
 }

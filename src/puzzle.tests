@@ -44,3 +44,21 @@ test "a clue that gives its answer away is refused" {
 test "an attack with no first step is refused" {
   expect check(ring_clues(), []) fails Flaw.no_opening
 }
+
+test "decoys count only if they fit the clues, and vary every entry" {
+  solution = filling_of(ring_rows)
+  found = decoys.find(ring_clues(), solution) else panic("the ring needs its crossings")
+  expect vary_every_entry(found, ring_clues(), solution)
+  expect not vary_every_entry(found[1..], ring_clues(), solution)
+
+  var stricter = ring_clues()
+  stricter[1].rule = :alone(:multiple_of(621))
+  expect not vary_every_entry(found, stricter, solution)
+}
+
+test "a clue that mentions an entry outside the grid is refused" {
+  var clues = ring_clues()
+  stray = grid.Entry { ..clues[0].entry, label: 9 }
+  clues[1].rule = :linked(:plus(378), stray)
+  expect check(clues, []) fails Flaw.clues_dont_match_entries
+}

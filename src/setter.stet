@@ -93,7 +93,7 @@ fn judge(take picks: List<Offer>, solution: Filling, grade: Grade, budget: Int) 
   if not open_entries.is_empty() { broken_count += 1 }
   if cost + broken_rule_cost * broken_count > budget { return none }
   if open_entries.is_empty() and is_too_easy(clues, grade) { broken_count += 1 }
-  if not decoys.need_crossings(clues, solution) { broken_count += 2 }
+  if decoys.find(clues, solution) is none { broken_count += 2 }
 
   cost += broken_rule_cost * broken_count
   if cost > budget { return none }
