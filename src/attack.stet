@@ -1,6 +1,7 @@
 // Finds an order in which a reader can solve the clues.
 import ./clues { Clue }
 import ./grid { Entry, Filling }
+import ./reasoning
 import ./worksheet { Move, Step, Worksheet }
 
 // Some steps from an empty grid, and the worksheet that they leave.
@@ -10,6 +11,11 @@ pub type Attack { pub readonly steps: List<Step>, pub readonly sheet: Worksheet 
 pub fn follow(clues: [Clue], moves: [Move], limit: Size) -> Attack? {
   claim if result is some(attack) {
     every step in attack.steps { step.kept.size <= step.listed.size <= limit }
+  }
+
+  claim if result is some(attack) {
+    attack.steps.map(step => step.move) == moves
+      and reasoning.is_sound(clues.map(clue => clue.entry), attack.steps, limit)
   }
 
   // No filling that satisfies the clues is lost on the way.
@@ -22,7 +28,11 @@ pub fn follow(clues: [Clue], moves: [Move], limit: Size) -> Attack? {
   }
 
   var steps = List<Step>(), sheet = blank_sheet(clues)
-  for move in moves {
+  for at, move in moves {
+    invariant sheet.entries == clues.map(clue => clue.entry) and sheet.history == steps
+    invariant steps.map(step => step.move) == moves[..at]
+    invariant reasoning.is_sound(sheet.entries, steps, limit)
+
     step = try sheet.consider(move, limit)
     sheet.record(step)
     steps.push(step)
@@ -34,6 +44,14 @@ pub fn follow(clues: [Clue], moves: [Move], limit: Size) -> Attack? {
 fn blank_sheet(clues: [Clue]) -> Worksheet { Worksheet.new(clues.map(clue => clue.entry)) }
 
 pub fn Attack.solves(self, clues: [Clue]) -> Bool {
+  claim every one: Filling {
+    every other: Filling {
+      if result and @sheet.allows(one) and @sheet.allows(other) {
+        every clue in clues { clue.entry.read(one) == clue.entry.read(other) }
+      }
+    }
+  }
+
   clues.all(clue => @sheet.is_settled(clue.entry))
 }
 

@@ -138,7 +138,15 @@ pub fn Rule.is_sequence(self) -> Bool {
   }
 }
 
-pub data Clue { entry: Entry, rule: Rule }
+pub data Clue { entry: Entry, rule: Rule } where has_distinct_entries(entry, rule)
+
+fn has_distinct_entries(entry: Entry, rule: Rule) -> Bool {
+  match rule {
+    :alone(_) => true
+    :linked(_, other) => other != entry
+    :combined(_, left, right) => left != entry and right != entry and left != right
+  }
+}
 
 pub fn Clue.holds(self, answer: fn(Entry) -> Number) -> Bool {
   match @rule {

@@ -103,6 +103,8 @@ pub fn with_another_digit(stems: [Number], low: Digit, high: Digit) -> List<Numb
     every digit in low..high + 1 { result.has(10 * stem + digit) }
   }
 
+  claim every number in result { stems.has(number / 10) and low <= number % 10 <= high }
+
   var numbers = List<Number>()
   for stem in stems {
     for digit in low..high + 1 { numbers.push(10 * stem + digit) }

@@ -4,6 +4,7 @@ import ./clues { Clue }
 import ./decoys { Decoy }
 import ./grades { Grade }
 import ./grid { Filling, Grid }
+import ./reasoning
 import ./worksheet { Move, Step }
 
 pub type Puzzle {
@@ -31,6 +32,12 @@ pub type Puzzle {
   // The first step needs no other entry.
   claim @steps.size > 0 and is_opening(@steps[0].move)
   claim every step in @steps { step.kept.size <= step.listed.size <= @grade.limit }
+  // The steps use only the printed clues, and each follows from those before it.
+  claim every step in @steps {
+    @shape.entries.has(step.move.entry)
+      and if step.move.clue is some(clue) { @clues.has(clue) } else { true }
+  }
+  claim reasoning.is_sound(@shape.entries, @steps, @grade.limit)
 
 // Every clue is true, and no entry begins with zero.
 spec fn works(filling: Filling, clues: [Clue]) -> Bool {
@@ -86,8 +93,15 @@ pub fn Puzzle.checked(
 
   if not moves.all(move => is_fair(move, shape, clues)) { fail Flaw.unfair_move }
   worked = attack.follow(clues, moves, grade.limit) else fail Flaw.unfair_move
+  prove every other: Filling {
+    if works(other, clues) { worked.sheet.allows(other) }
+  } by {
+    prove every move in moves { move.is_valid_for(other) }
+  }
+
   if not (worked.steps.first() is some(step) and is_opening(step.move)) { fail Flaw.no_opening }
   if not worked.solves(clues) { fail Flaw.unsolved }
+  prove works(solution, clues)
   found = decoys.find(clues, solution) else fail Flaw.gives_answer_away
   if not vary_every_entry(found, clues, solution) { fail Flaw.gives_answer_away }
 

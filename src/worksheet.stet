@@ -3,6 +3,7 @@
 import ./clues { Clue }
 import ./grid { Entry, Filling, Square }
 import ./numbers { Digit, Number }
+import ./reasoning
 
 // Says of each digit whether a square could still hold it.
 pub type Marks = [Bool; 10]
@@ -32,9 +33,19 @@ pub data Step {
 }
 
 pub type Worksheet {
-  lists: Map<Entry, List<Number>> = Map(),
-  marks: [Marks; grid.square_count] = [[true; 10]; grid.square_count],
+  lists: Map<Entry, List<Number>>,
+  marks: [Marks; grid.square_count],
+  pub readonly entries: ProofOnly<List<Entry>>,
+  pub readonly history: ProofOnly<List<Step>>,
 }
+  // It holds just what the steps so far have shown.
+  claim every entry: Entry { @lists.has(entry) == reasoning.is_started(@history, entry) }
+  claim every entry, list in @lists { list == reasoning.list_after(@history, entry) }
+  claim every square in 0..grid.square_count {
+    every digit in 0..10 {
+      @marks[square][digit] == reasoning.could_hold(@entries, @history, square, digit)
+    }
+  }
 
 // Nothing on the worksheet rules this filling out.
 pub spec fn Worksheet.allows(self, filling: Filling) -> Bool {
@@ -53,9 +64,11 @@ pub fn Worksheet.new(entries: [Entry]) -> Worksheet {
     if every entry in entries { filling[entry.first] != 0 } { result.allows(filling) }
   }
 
-  var sheet = Worksheet {}
-  for entry in entries { sheet.marks[entry.first][0] = false }
-  sheet
+  claim result.entries == entries and result.history.is_empty()
+
+  var marks: [Marks; grid.square_count] = [[true; 10]; grid.square_count]
+  for entry in entries { marks[entry.first][0] = false }
+  Worksheet { lists: Map(), marks, entries: proof_only(entries), history: proof_only([]) }
 }
 
 // Works out where a move leads. Returns none if its clue needs an entry that has no list yet, or if
@@ -64,6 +77,9 @@ pub fn Worksheet.consider(self, move: Move, limit: Size) -> Step? {
   claim if result is some(step) {
     step.move == move and step.kept.size <= step.fitting.size <= step.listed.size <= limit
   }
+
+  claim if result is some(step) { reasoning.follows(@entries, @history, step) }
+  claim if result is not none { reasoning.has_few_pairs(@history, move, limit) }
 
   // A step never strikes out a number that could be the answer.
   claim every filling: Filling {
@@ -98,13 +114,47 @@ pub fn Worksheet.record(edit self, step: Step) {
     }
   }
 
+  claim @entries == old @entries and @history == old @history + [step]
+
   entry = step.move.entry
+  mark_squares(edit @marks, entry, step.kept)
   @lists[entry] = step.kept
-  for place in 0..entry.length {
-    var marks: Marks = [false; 10]
-    for number in step.kept { marks[entry.digit(number, place)] = true }
-    @marks[entry.square(place)] = marks
+  @history = proof_only(@history + [step])
+}
+
+fn mark_squares(edit marks: [Marks; grid.square_count], entry: Entry, list: [Number]) {
+  claim every square in 0..grid.square_count {
+    marks[square]
+      == if reasoning.place_of(entry, square) is some(place) {
+        digits_at(entry, place, list)
+      } else {
+        (old marks)[square]
+      }
   }
+
+  for place in 0..entry.length {
+    invariant every square in 0..grid.square_count {
+      marks[square]
+        == if reasoning.place_of(entry, square) is some(done) and done < place {
+          digits_at(entry, done, list)
+        } else {
+          (old marks)[square]
+        }
+    }
+
+    marks[entry.square(place)] = digits_at(entry, place, list)
+  }
+}
+
+fn digits_at(entry: Entry, place: Int, list: [Number]) -> Marks {
+  require 0 <= place < entry.length
+  claim every digit in 0..10 {
+    result[digit] == any number in list { entry.digit(number, place) == digit }
+  }
+
+  var marks: Marks = [false; 10]
+  for number in list { marks[entry.digit(number, place)] = true }
+  marks
 }
 
 pub fn Worksheet.options(self, square: Square) -> Int {
@@ -168,8 +218,9 @@ spec fn stem(entry: Entry, filling: Filling, count: Int) -> Int {
   }
 }
 
-// Returns every number that fits the pattern. A blank in front is never zero.
+// Returns every number that fits the pattern. None begins with zero.
 fn numbers_like(pattern: [Digit?]) -> List<Number> {
+  claim every number: Number { result.has(number) == reasoning.is_like(number, pattern) }
   claim every entry: Entry {
     every filling: Filling {
       if fits(pattern, entry, filling) { result.has(entry.read(filling)) }
@@ -178,13 +229,17 @@ fn numbers_like(pattern: [Digit?]) -> List<Number> {
 
   var pool: List<Number> = [0]
   for place, known in pattern {
+    invariant every number: Number {
+      pool.has(number) == reasoning.is_like(number, pattern[..place])
+    }
+
     invariant every entry: Entry {
       every filling: Filling {
         if fits(pattern, entry, filling) { pool.has(stem(entry, filling, place)) }
       }
     }
 
-    low = known else if place == 0 { 1 } else { 0 }
+    low = max(known else 0, if place == 0 { 1 } else { 0 })
     pool = numbers.with_another_digit(pool, low, known else 9)
   }
 
@@ -206,6 +261,17 @@ fn Worksheet.has_room_for(self, entry: Entry, number: Number) -> Bool {
 // the reader try pairs from two lists, and those count against the limit too.
 fn Worksheet.sift(self, entry: Entry, pool: [Number], clue: Clue, limit: Size) -> List<Number>? {
   claim if result is some(fitting) { fitting.size <= pool.size }
+  claim if result is some(fitting) {
+    every number: Number {
+      fitting.has(number)
+        == (pool.has(number) and reasoning.clue_allows(@history, clue, entry, number))
+    }
+  }
+
+  claim if result is not none {
+    reasoning.has_few_pairs(@history, Move { entry, clue }, limit)
+  }
+
   claim every filling: Filling {
     if result is some(fitting)
         and @allows(filling)
@@ -247,6 +313,20 @@ fn Worksheet.with_pair(
   limit: Size,
   holds: fn(Number, Number, Number) -> Bool,
 ) -> List<Number>? {
+  claim if result is some(fitting) {
+    every number: Number {
+      fitting.has(number)
+        == (pool.has(number) and any a in reasoning.list_after(@history, first) {
+          any b in reasoning.list_after(@history, second) { holds(number, a, b) }
+        })
+    }
+  }
+
+  claim if result is not none {
+    reasoning.list_after(@history, first).size * reasoning.list_after(@history, second).size
+      <= limit
+  }
+
   firsts = try @lists.get(first)
   seconds = try @lists.get(second)
   if firsts.size * seconds.size > limit { return none }
