@@ -6,6 +6,7 @@ import ./worksheet { Move, Step, Worksheet }
 
 // Some steps from an empty grid, and the worksheet that they leave.
 pub type Attack { pub readonly steps: List<Step>, pub readonly sheet: Worksheet }
+  claim @sheet.history == @steps
 
 // Makes each move in turn. Returns none if one of them can't be made.
 pub fn follow(clues: [Clue], moves: [Move], limit: Size) -> Attack? {
@@ -24,6 +25,7 @@ pub fn follow(clues: [Clue], moves: [Move], limit: Size) -> Attack? {
         and (every clue in clues { filling[clue.entry.first] != 0 })
         and (every move in moves { move.is_valid_for(filling) }) {
       attack.sheet.allows(filling)
+        and every step in attack.steps { step.kept.has(step.move.entry.read(filling)) }
     }
   }
 
@@ -49,6 +51,12 @@ pub fn Attack.solves(self, clues: [Clue]) -> Bool {
       if result and @sheet.allows(one) and @sheet.allows(other) {
         every clue in clues { clue.entry.read(one) == clue.entry.read(other) }
       }
+    }
+  }
+
+  claim every filling: Filling {
+    if result and @sheet.allows(filling) {
+      every clue in clues { reasoning.fills(@steps, clue.entry, filling) }
     }
   }
 

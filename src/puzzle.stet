@@ -38,6 +38,9 @@ pub type Puzzle {
       and if step.move.clue is some(clue) { @clues.has(clue) } else { true }
   }
   claim reasoning.is_sound(@shape.entries, @steps, @grade.limit)
+  // No step strikes out an answer, and together they fill every square with the solution's digit.
+  claim every step in @steps { step.kept.has(step.move.entry.read(@solution)) }
+  claim every entry in @shape.entries { reasoning.fills(@steps, entry, @solution) }
 
 // Every clue is true, and no entry begins with zero.
 spec fn works(filling: Filling, clues: [Clue]) -> Bool {

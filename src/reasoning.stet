@@ -1,7 +1,7 @@
 // What makes an order of attack right. Only claims use this. It's stated of the steps alone, as the
 // key prints them, so that it owes nothing to the worksheet that works them out.
 import ./clues { Clue }
-import ./grid { Entry, Square }
+import ./grid { Entry, Filling }
 import ./numbers { Digit, Number }
 import ./worksheet { Move, Step }
 
@@ -76,6 +76,42 @@ pub spec fn has_few_pairs(earlier: [Step], move: Move, limit: Int) -> Bool {
 
 spec fn count_of(earlier: [Step], move: Move, entry: Entry) -> Int {
   if entry == move.entry { 1 } else { list_after(earlier, entry).size }
+}
+
+// Each of the entry's squares is settled by some step, with the filling's digit.
+pub spec fn fills(steps: [Step], entry: Entry, filling: Filling) -> Bool {
+  every place in 0..entry.length {
+    any step in steps {
+      settles(step, entry.square(place), filling[entry.square(place)])
+    }
+  }
+}
+
+// After this step, every candidate that's left has that digit in that square.
+pub spec fn settles(step: Step, square: Int, digit: Int) -> Bool {
+  place = place_of(step.move.entry, square) else return false
+  step.kept.size > 0 and every number in step.kept { step.move.entry.digit(number, place) == digit }
+}
+
+// A square comes down to one digit only by a step that settles it.
+pub proof fn known_digit_was_settled(entries: [Entry], steps: [Step], square: Int, known: Int) {
+  require 0 <= known < 10
+  require every digit in 0..10 {
+    could_hold(entries, steps, square, digit) == (digit == known)
+  }
+
+  claim any step in steps { settles(step, square, known) }
+
+  last = steps.last() else {
+    prove could_hold(entries, steps, square, 1) and could_hold(entries, steps, square, 2)
+    return
+  }
+
+  if place_of(last.move.entry, square) is none {
+    known_digit_was_settled(entries, steps[..steps.size - 1], square, known)
+  } else {
+    prove settles(last, square, known)
+  }
 }
 
 pub spec fn is_started(steps: [Step], entry: Entry) -> Bool {
