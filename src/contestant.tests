@@ -381,9 +381,50 @@ fn expect_nothing_given_away(made: Puzzle, questions: [Question], answers: Answe
   expect varied == Set.of(answers.keys())
 }
 
+// These are the smaller rules in NOTES.md, as far as the printed page shows them.
+fn expect_house_style(questions: [Question], answers: Answers, grade: Grade) {
+  expect Set.of(answers.values()).size == answers.size
+  expect questions.any(question => not question.mentions.is_empty())
+
+  var pairs = Set<(Text, Text)>()
+  for question in questions {
+    answer = answers[question.name]
+    expect digits(answer).count(digit => digit == 0) <= 1
+    expect question.wording != "A multiple of {answer}"
+    if question.wording == "A prime" {
+      expect answer < if grade is :easy { 100 } else { 1000 }
+    }
+
+    if question.mentions.size == 2 and question.wording.contains(" times ") {
+      expect grade is :hard
+    }
+
+    if grade is :easy { expect not is_too_hard_for_easy(question) }
+
+    names = ([question.name] + question.mentions).sorted()
+    for at, one in names {
+      for other in names[at + 1..] {
+        expect not pairs.has((one, other))
+        pairs.add((one, other))
+      }
+    }
+  }
+}
+
+fn is_too_hard_for_easy(question: Question) -> Bool {
+  words: List<Str> = if question.mentions.is_empty() {
+    ["triangular", "Fibonacci", "multiply"]
+  } else {
+    ["product", "rearranged", "square", "multiple", "factor"]
+  }
+
+  words.any(word => question.wording.contains(word))
+}
+
 fn sit_the_contest(side: Int, grade: Grade, seed: Int) {
   made = setter.make(side, grade, seed)
-  questions = read_questions(text_sheet.puzzle_text(made))
+  sheet = text_sheet.puzzle_text(made)
+  questions = read_questions(sheet)
   key = text_sheet.key_text(made, seed)
   answers = key_answers(key, questions)
 
@@ -401,12 +442,15 @@ fn sit_the_contest(side: Int, grade: Grade, seed: Int) {
 
   expect fillings(questions, lists) == [answers]
   expect_nothing_given_away(made, questions, answers)
+  expect_house_style(questions, answers, grade)
   limit = match grade {
     :easy => 6
     :medium => 12
     :hard => 24
   }
 
+  expect sheet.contains("you never need to list more than {limit} candidates")
+  expect sheet.lines().count(line => line.starts_with("|")) == 2 * side
   paper = follow_key(key, questions, limit)
   for question in questions {
     expect paper.digits_of(question) == "{answers[question.name]}"
@@ -423,6 +467,11 @@ fn sit_the_contest(side: Int, grade: Grade, seed: Int) {
 test "a contestant finds just the key's filling of a small puzzle, and can follow the key" {
   set_time_limit(120s)
   sit_the_contest(each(3..6), each(Grade.all), each(0..4))
+}
+
+test "the same goes for any seed" (seed: Int, grade: Grade) {
+  set_time_limit(120s)
+  sit_the_contest(3, grade, seed)
 }
 
 test "the same goes for a large puzzle" {

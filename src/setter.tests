@@ -1,4 +1,5 @@
 import ./helpers { ring_clues }
+import ./worksheet { Move }
 
 test "a puzzle mentions other entries, and is too much for the grade below" {
   grade = each(Grade.all)
@@ -10,6 +11,26 @@ test "a puzzle mentions other entries, and is too much for the grade below" {
       step => step.listed.size > grade.limit / 2 or step.move.clue?.rule is some(:combined(_, _, _))
     )
   }
+}
+
+test "no order of steps finishes a puzzle with the lists of the grade below" {
+  (grade, limit_below) = each((Grade.medium, 6), (:hard, 12))
+  made = make(each(3, 4), grade, each(0..3))
+
+  // Every move is tried again and again, in case the search for an attack overlooks one.
+  var sheet = worksheet.Worksheet.new(made.shape.entries), has_moved = true
+  while has_moved {
+    has_moved = false
+    for entry in made.shape.entries {
+      for move in [Move { entry, clue: none }] + made.clues.map(clue => Move { entry, clue }) {
+        step = sheet.consider(move, limit_below) else continue
+        if step.starts_list or step.kept.size < step.listed.size { has_moved = true }
+        sheet.record(step)
+      }
+    }
+  }
+
+  expect not made.shape.entries.all(entry => sheet.is_settled(entry))
 }
 
 test "a seed always gives the same puzzle, and another seed gives another" {
