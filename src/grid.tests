@@ -1,3 +1,4 @@
+import random
 import ./helpers { entry_named, filling_of, grid_of }
 
 const rows: [Str; 4] = [
@@ -34,3 +35,48 @@ test "crossings, labels and blocks" {
 }
 
 test "a run of five is refused" { expect Grid.of(5, square => row_of(square) == 0) is none }
+
+// An entry's label, direction, row, column and length.
+type Numbered = (Int, Text, Int, Int, Int)
+
+fn plain_numbering(side: Int, whites: Set<(Int, Int)>) -> List<Numbered> {
+  var across = List<Numbered>(), down = List<Numbered>()
+  var label = 1
+  for row in 0..side {
+    for column in 0..side {
+      var width = 0, height = 0
+      while whites.has((row, column + width)) { width += 1 }
+      while whites.has((row + height, column)) { height += 1 }
+      starts_across = width > 1 and not whites.has((row, column - 1))
+      starts_down = height > 1 and not whites.has((row - 1, column))
+      if starts_across { across.push((label, "Across", row, column, width)) }
+      if starts_down { down.push((label, "Down", row, column, height)) }
+      if starts_across or starts_down { label += 1 }
+    }
+  }
+
+  across + down
+}
+
+test "any pattern of blocks is numbered as a crossword is" (side: Side, seed: Int) {
+  var rng = random.new(seed), whites = Set<(Int, Int)>()
+  for row in 0..side {
+    for column in 0..side {
+      if rng.chance(0.55) { whites.add((row, column)) }
+    }
+  }
+
+  expected = plain_numbering(side, whites)
+  found = Grid.of(side, square => whites.has((row_of(square), column_of(square))))
+  expect (found is none) == expected.any(entry => entry.4 > 4)
+  shape = found else return
+  expect expected == shape.entries.map(
+    entry => (
+      entry.label,
+      "{entry.direction.title}",
+      row_of(entry.first),
+      column_of(entry.first),
+      Int(entry.length),
+    )
+  )
+}

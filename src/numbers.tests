@@ -31,6 +31,7 @@ test "Fibonacci numbers, powers and multiples" {
   expect all_where(n => is_fibonacci(n))
     == [1, 2, 3, 5, 8, 13, 21, 34, 55, 89, 144, 233, 377, 610, 987, 1597, 2584, 4181, 6765]
   expect all_where(n => is_power(n, 3)) == [1, 3, 9, 27, 81, 243, 729, 2187, 6561]
+  expect all_where(n => is_power(n, 2)) == List.filled_by(14, i => 1 << i)
   expect all_where(n => is_multiple(n, 3000)) == [3000, 6000, 9000]
   expect all_where(n => is_multiple(n, 0)).is_empty()
 }
@@ -49,4 +50,14 @@ test "rearrangements keep each digit as often as it appears" {
   model: Number = each(12, 100, 1123, 7777, 9080)
   expect all_where(n => have_same_digits(n, model))
     == all_where(n => digits_of(n).sorted() == digits_of(model).sorted())
+}
+
+test "two numbers have the same tally just if they have the same digits" {
+  var tallies = Map<List<Int>, Int>()
+  for number in 1..10_000 {
+    expect tallies.get_or_insert(digits_of(number).sorted(), digit_tally(number))
+      == digit_tally(number)
+  }
+
+  expect Set.of(tallies.values()).size == tallies.size
 }
