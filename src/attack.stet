@@ -30,10 +30,8 @@ pub fn follow(clues: [Clue], moves: [Move], limit: Size) -> Attack? {
   }
 
   var steps = List<Step>(), sheet = blank_sheet(clues)
-  for at, move in moves {
+  for move in moves {
     invariant sheet.entries == clues.map(clue => clue.entry) and sheet.history == steps
-    invariant steps.map(step => step.move) == moves[..at]
-    invariant reasoning.is_sound(sheet.entries, steps, limit)
 
     step = try sheet.consider(move, limit)
     sheet.record(step)

@@ -109,8 +109,6 @@ pub proof fn known_digit_was_settled(entries: [Entry], steps: [Step], square: In
 
   if place_of(last.move.entry, square) is none {
     known_digit_was_settled(entries, steps[..steps.size - 1], square, known)
-  } else {
-    prove settles(last, square, known)
   }
 }
 

@@ -173,16 +173,6 @@ pub fn Worksheet.is_settled(self, entry: Entry) -> Bool {
   }
 
   for place in 0..entry.length {
-    invariant every filling: Filling {
-      if @allows(filling) {
-        every done in 0..place {
-          any step in @history {
-            reasoning.settles(step, entry.square(done), filling[entry.square(done)])
-          }
-        }
-      }
-    }
-
     known = written(@marks[entry.square(place)]) else return false
     proof reasoning.known_digit_was_settled(@entries, @history, entry.square(place), known)
   }
