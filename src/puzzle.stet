@@ -30,7 +30,9 @@ pub type Puzzle {
   // Without the crossings, the clues would leave every entry another answer.
   claim needs_crossings(@clues, @solution)
   // The first step needs no other entry.
-  claim @steps.size > 0 and is_opening(@steps[0].move)
+  claim @steps.size > 0
+    and @steps[0].move.clue is some(opening)
+    and opening.entries() == [@steps[0].move.entry]
   claim every step in @steps { step.kept.size <= step.listed.size <= @grade.limit }
   // The steps use only the printed clues, and each follows from those before it.
   claim every step in @steps {
