@@ -32,5 +32,6 @@
 - A prime has at most three digits, or two in an easy puzzle.
 - The key may use a clue backward, to narrow an entry that the clue mentions.
 - The key stops once every square is known, so now and then a clue goes unused and serves as a check.
+- The grid in the puzzle's picture shrinks if a long column of clues needs the room.
 - `--svg` and `--key-svg` replace existing files, and are refused if they name the same one. If that's
   through a link to a file that doesn't exist yet, the puzzle is saved before the refusal.

@@ -31,24 +31,39 @@ The exit code is 2 for a bad option, and 1 if a file can't be saved.
 A search proposes each puzzle, and src/puzzle.stet works through it as a reader would before anything
 is printed.
 
-**Proved,** of every puzzle that gets past that check:
+**Proved,** of every puzzle that gets past that check (src/reasoning.stet defines the terms):
 - Only one filling works. Any filling in which every clue is true and no entry begins with zero has
   the key's answers, because no step can strike out a number that might be right.
-- No step's list of candidates is longer than the grade allows.
+- The order of attack goes from an empty grid to a full one. For each white square, some step leaves
+  only candidates that have the key's digit there.
+- It has no guess. A step uses only a printed clue and what earlier steps have shown. A new list has
+  exactly the numbers that fit its clue and its pattern, such as `3__`, and a pattern has only digits
+  that are already known. A candidate is struck out just if the clue or a crossing rules it out.
+- No step's list of candidates is longer than the grade allows, and a clue that joins three entries
+  never has the reader try more pairs than that.
 
-**Checked on every puzzle,** with a proof that the check can't be skipped:
+**Checked on every puzzle,** with a proof that the check is right and can't be skipped:
 - Every entry has a clue, every clue is true, and no entry begins with zero.
 - The first step uses a clue that mentions no other entry.
+- Without the crossings, the clues leave every entry at least two answers.
+
+It's also proved that the heights of the parts of the puzzle's picture add up to no more than an A4
+page holds. That its squares stay at least 32 pixels wide is checked as it's drawn.
 
 **Checked on every puzzle, by code that's only tested:**
-- Without the crossings, the clues leave every entry at least two answers.
-- A clue that joins three entries never has the reader try more pairs than the grade allows.
 - A medium or hard puzzle can't be finished by such steps with the shorter lists of the grade below.
 
-**Only tested:**
+**Where the proofs stop.** They're about the puzzle in memory. They take the grid's entries and the
+meaning of each clue as the program has them, and say nothing of what's printed. So these are **only
+tested:**
 - That the words of each clue say what the program means by it. The arithmetic of primes, digit sums
   and so on is tested on every number up to 9999.
-- The numbering of the grid, and that the text and the pictures show the puzzle that was checked. For
-  the text, an independent contestant (src/contestant.tests) reads the printed page, finds all its
-  fillings, and redoes each step of the key.
-- That the search ends. It tries new grids until one works.
+- The numbering of the grid, against a plain version on random patterns of blocks.
+- That the text shows the puzzle that was checked, and that the key's explanations are true. An
+  independent contestant (src/contestant.tests) reads the printed page, finds all its fillings, and
+  redoes each step of the key, checking every sentence.
+- That the pictures show the same as the text, and that the puzzle's is an A4 page.
+  src/transcript.tests copies them out by where their shapes land. It knows no fonts, so nothing
+  checks how wide a line of words comes out.
+- The smaller rules in NOTES.md, and that a middle digit doesn't shorten a list of squares and the like.
+- That the search ends, and proposes only puzzles that pass. It tries new grids until one works.
