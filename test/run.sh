@@ -30,3 +30,9 @@ for names in "--svg page.svg --key-svg link.svg" "--svg link.svg --key-svg page.
   grep -q "<title>Cross-Number</title>" page.svg
   rm page.svg
 done
+
+# Nor may it replace the printed puzzle.
+code=0
+"$PROGRAM" --size 3 --seed 5 --key-svg sheet > sheet 2> err || code=$?
+test $code = 2
+test ! -s sheet
