@@ -33,5 +33,6 @@
 - The key may use a clue backward, to narrow an entry that the clue mentions.
 - The key stops once every square is known, so now and then a clue goes unused and serves as a check.
 - The grid in the puzzle's picture shrinks if a long column of clues needs the room.
-- `--svg` and `--key-svg` replace existing files, and are refused if they name the same one. If that's
-  through a link to a file that doesn't exist yet, the puzzle is saved before the refusal.
+- `--svg` and `--key-svg` replace existing files. They're refused if they name the same one, or the one
+  that standard output or standard error is sent to. If they meet through a link to a file that doesn't
+  exist yet, the puzzle is saved before the refusal.

@@ -29,26 +29,36 @@ fn fresh_seed() -> Int {
   seed
 }
 
-// The key would then replace the page that's meant for the contestants.
-fn has_one_file_for_both(options: Options) -> Bool {
-  options.svg is some(puzzle)
-    and options.key_svg is some(key)
-    and io.is_within(key.path(), puzzle.path())
+// Saving a picture replaces its file, along with any other output that went there. The key could
+// then end up in the file that's meant for the contestants.
+fn has_shared_file(options: Options) -> Bool {
+  if options.svg is some(puzzle) and is_printed_to(puzzle.path()) { return true }
+  key = options.key_svg else return false
+  is_printed_to(key.path())
+    or (options.svg is some(puzzle) and io.is_within(key.path(), puzzle.path()))
 }
 
-fn refuse_one_file() -> u8 {
-  cli.report(cli.invalid("crossnumber", "--svg and --key-svg need separate files"))
+// As in `--svg FILE > FILE`. A pipe or a terminal is only added to, so it can be shared.
+fn is_printed_to(path: Path) -> Bool {
+  io.stat(path)?.kind is some(:file)
+    and (io.is_same_file(path, "/dev/stdout") or io.is_same_file(path, "/dev/stderr"))
+}
+
+fn refuse_shared_file() -> u8 {
+  cli.report(
+    cli.invalid("crossnumber", "--svg, --key-svg and the printed text need separate files")
+  )
 }
 
 fn run(options: Options) -> u8 {
-  if has_one_file_for_both(options) { return refuse_one_file() }
+  if has_shared_file(options) { return refuse_shared_file() }
 
   seed = options.seed else fresh_seed()
   made = setter.make(options.size, options.grade, seed)
   if options.svg is some(file) { io.save(file.path(), svg_puzzle.picture(made)) }
 
   // A link to a file that didn't exist only shows where it leads once that file has been saved.
-  if has_one_file_for_both(options) { return refuse_one_file() }
+  if has_shared_file(options) { return refuse_shared_file() }
   if options.key_svg is some(file) { io.save(file.path(), svg_key.picture(made, seed)) }
 
   var text = text_sheet.puzzle_text(made)
