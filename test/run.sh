@@ -36,3 +36,11 @@ code=0
 "$PROGRAM" --size 3 --seed 5 --key-svg sheet > sheet 2> err || code=$?
 test $code = 2
 test ! -s sheet
+
+# A fresh seed is the only way to the key, so a puzzle whose seed was lost isn't handed out.
+if [ -w /dev/full ]; then
+  code=0
+  "$PROGRAM" --size 3 > out 2> /dev/full || code=$?
+  test $code = 1
+  test ! -s out
+fi
