@@ -24,7 +24,7 @@ candidates that each step lists and why it strikes some out.
 
 The puzzle is always printed as text. Without `--seed`, a fresh seed is reported on standard error.
 Keep it from contestants, since it leads to the key. The largest puzzles take a few seconds at most.
-The exit code is 2 for a bad option, and 1 if a file can't be saved.
+The exit code is 2 for a bad option, and 1 if a file, the text or a fresh seed can't be written.
 
 ## How sure it is
 

@@ -1,6 +1,7 @@
 // The command line. This is the only module that reaches the outside world.
 import cli
 import io
+import unix { Stderr }
 import ./grades { Grade }
 import ./grid { Side }
 import ./setter
@@ -22,10 +23,14 @@ Options is cli.Cli {
   size as "-n --size", grade as "-g --grade", seed as "-s --seed", key as "-k --key"
 }
 
-// The seed leads to the answers, so it's kept off the puzzle itself.
+// The seed leads to the answers, so it's kept off the puzzle itself. It's also the only way to get
+// the key later, so this fails if it can't be reported.
 fn fresh_seed() -> Int {
   seed = Random.below(1_000_000_000)
-  Log.line("crossnumber: seed {seed}")
+  if Stderr.write("crossnumber: seed {seed}\n") is :failed(reason) {
+    fail io.error("standard error", reason)
+  }
+
   seed
 }
 
