@@ -1,3 +1,4 @@
+import ./font
 import ./helpers { ring_puzzle, texts_in }
 import ./setter
 import ./grades { Grade }
@@ -24,4 +25,11 @@ test "every white square is settled by exactly one step" {
   settled = made.steps.flat_map(step => explain.settled_squares(step))
   whites = Set.of(made.shape.entries.flat_map(entry => entry.squares()))
   expect settled.sorted() == whites.keys().sorted()
+}
+
+test "a line that's full of numbers stops short of the next column" {
+  remark = "The clue leaves 1891, 3721, 4331, 4941, 5551, 6161, 7381, 8601 and 9211."
+  for line in texts_in(svg_page.stacked(paragraph(remark, ink)).markup.text()) {
+    expect indent + font.width(line, 12) < svg_page.text_width - column_width
+  }
 }
