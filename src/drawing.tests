@@ -1,12 +1,21 @@
 // Reads an SVG picture back as shapes at their places on the page. It refuses any element or
 // attribute that it doesn't know, since that might move or hide something.
 import html
+import ./font
 
 pub data Point { x: Int, y: Int }
 
 // `layer` is a shape's place in the order of painting.
 pub data Rect { corner: Point, width: Int, height: Int, fill: Text, is_ruled: Bool, layer: Int }
-pub data Writing { at: Point, words: Text, size: Int, fill: Text, layer: Int }
+pub data Writing {
+  at: Point,
+  anchor: Text,
+  words: Text,
+  size: Int,
+  is_bold: Bool,
+  fill: Text,
+  layer: Int,
+}
 
 pub data Drawing {
   width: Int = 0,
@@ -90,8 +99,10 @@ fn Drawing.add(edit self, tag: html.Tag, element: Open, layer: Int) {
     }
     "text" => @writings.push(Writing {
       at,
+      anchor: tag.get("text-anchor") else "start",
       words: "",
       size: number(tag, "font-size"),
+      is_bold: tag.get("font-weight") is not none,
       fill: element.fill,
       layer,
     })
@@ -117,8 +128,37 @@ pub fn Drawing.is_on_disc(self, point: Point) -> Bool {
   @discs.any(center => (center.x - point.x).abs() + (center.y - point.y).abs() < 10)
 }
 
-// Nothing is written in the page's margins, under a later shape, or in its background's color.
+// The part of the page that some words take up.
+type Patch { left: Int, right: Int, top: Int, bottom: Int }
+
+fn Writing.patch(self) -> Patch {
+  width = font.width(@words, @size, @is_bold)
+  left = match @anchor {
+    "start" => @at.x
+    "middle" => @at.x - width / 2
+    "end" => @at.x - width
+    else => panic("the anchor is unknown")
+  }
+
+  top = @at.y - @size * 3 / 4
+  Patch { left, right: left + width, top, bottom: top + @size }
+}
+
+// Even in a wide font, no words run into others, or come within 5 mm of the paper's edge.
+fn Drawing.expect_room_for_words(self) {
+  patches = @writings.map(writing => writing.patch()).sorted_by(patch => patch.top)
+  for at, patch in patches {
+    expect 19 <= patch.left and patch.right <= @width - 19
+    for lower in patches[at + 1..] {
+      if lower.top >= patch.bottom { break }
+      expect patch.right <= lower.left or lower.right <= patch.left
+    }
+  }
+}
+
+// No writing starts in the page's margins, or is under a later shape or in its background's color.
 pub fn Drawing.expect_legible(self) {
+  @expect_room_for_words()
   for writing in @writings {
     expect 50 <= writing.at.x <= @width - 50 and 50 <= writing.at.y <= @height - 50
     expect writing.size >= 11 and writing.fill != "none"

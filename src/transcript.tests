@@ -180,3 +180,14 @@ test "the pictures have the same grids, clues and steps as the text" {
   expect_puzzle_matches_text(made)
   expect_key_matches_text(made, 2)
 }
+
+test "the same goes for any seed" (seed: Int, grade: Grade) {
+  set_time_limit(120s)
+  made = setter.make(3, grade, seed)
+  expect_puzzle_matches_text(made)
+  expect_key_matches_text(made, seed)
+}
+
+test "the longest seed fits beside the key's title" {
+  expect_key_matches_text(setter.make(3, :medium, Int.min_value()), Int.min_value())
+}
