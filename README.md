@@ -63,7 +63,8 @@ tested:**
   independent contestant (src/contestant.tests) reads the printed page, finds all its fillings, and
   redoes each step of the key, checking every sentence.
 - That the pictures show the same as the text, and that the puzzle's is an A4 page.
-  src/transcript.tests copies them out by where their shapes land. It knows no fonts, so nothing
-  checks how wide a line of words comes out.
+  src/transcript.tests copies them out by where their shapes land.
+- That no words in a picture overlap or run off the page, in a font as wide as DejaVu Sans. The
+  pictures ask for Helvetica or Arial, which are narrower.
 - The smaller rules in NOTES.md, and that a middle digit doesn't shorten a list of squares and the like.
 - That the search ends, and proposes only puzzles that pass. It tries new grids until one works.

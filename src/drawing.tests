@@ -7,6 +7,7 @@ pub data Point { x: Int, y: Int }
 
 // `layer` is a shape's place in the order of painting.
 pub data Rect { corner: Point, width: Int, height: Int, fill: Text, is_ruled: Bool, layer: Int }
+
 pub data Writing {
   at: Point,
   anchor: Text,

@@ -66,7 +66,9 @@ fn step_columns(made: Puzzle) -> Block {
 }
 
 const indent = 30
-const characters_per_line = 57.0
+
+// A line of digits has to fit even if the viewer falls back on a wider font than Arial.
+const characters_per_line = 50.0
 
 fn step_block(number: Int, step: Step, shape: Grid) -> Block {
   title = Block {

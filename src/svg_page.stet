@@ -60,7 +60,7 @@ pub fn masthead(title: Str, corner: Str) -> Block {
     height: 52,
     markup: """
       <text y="28" font-family="Georgia, serif" font-size="32" font-weight="bold">{title}</text>
-      <text x="{text_width}" y="28" text-anchor="end" font-size="15" fill="{accent}">{corner}</text>
+      <text x="{text_width}" y="28" text-anchor="end" font-size="14" fill="{accent}">{corner}</text>
       <rect y="40" width="{text_width}" height="2"/>
       """,
   }
