@@ -56,6 +56,10 @@ fn refuse_shared_file() -> u8 {
 }
 
 fn run(options: Options) -> u8 {
+  // A key isn't even made unless it's asked for, so it can't reach the contestants by accident.
+  claim if not options.key { text_sheet.key_text never called }
+  claim if options.key_svg is none { svg_key.picture never called }
+
   if has_shared_file(options) { return refuse_shared_file() }
 
   seed = options.seed else fresh_seed()
