@@ -86,6 +86,8 @@ pub fn Puzzle.checked(
   solution: Filling,
   moves: [Move],
 ) -> Puzzle {
+  claim if succeeds { result.grade == grade }
+
   if clues.map(clue => clue.entry) != shape.entries { fail Flaw.clues_dont_match_entries }
   for clue in clues {
     if not clue.entries().all(entry => shape.entries.has(entry)) {

@@ -17,6 +17,10 @@ const swaps_per_entry = 40
 
 // The same arguments always give the same puzzle.
 pub fn make(side: Side, grade: Grade, seed: Int) -> Puzzle {
+  // No step lists more candidates than the chosen grade allows.
+  claim result.grade == grade
+  claim every step in result.steps { step.listed.size <= grade.limit }
+
   var rng = random.new(seed)
   loop {
     shape = layout.draw(side, edit rng)
