@@ -27,8 +27,8 @@ pub fn make(side: Side, grade: Grade, seed: Int) -> Puzzle {
     solution = fill.fill(shape, grade, edit rng)
     clues = choose_clues(shape, solution, grade, edit rng) else continue
     moves = attack.essential_moves(attack.explore(clues, grade.limit), clues, grade.limit)
-    return Puzzle.checked(shape, grade, clues, solution, moves) catch _ {
-      panic("the setter only proposes puzzles that keep the rules")
+    return Puzzle.checked(shape, grade, clues, solution, moves) catch flaw {
+      panic("the setter only proposes puzzles that keep the rules: {flaw.name}")
     }
   }
 }
@@ -42,7 +42,9 @@ fn choose_clues(shape: Grid, solution: Filling, grade: Grade, edit rng: random.R
   var first_picks = List<Offer>()
   for menu in menus { first_picks.push(try pick(menu, edit rng)) }
 
-  var current = try judge(first_picks, solution, grade, Int.max_value()), best: Draft? = none
+  var current =
+    judge(first_picks, solution, grade, Int.max_value()) else panic("it has no budget to exceed")
+  var best: Draft? = none
   for swap_count in 0..swaps_per_entry * menus.size {
     if best is none and 2 * swap_count > swaps_per_entry * menus.size { break }
 
@@ -50,7 +52,7 @@ fn choose_clues(shape: Grid, solution: Filling, grade: Grade, edit rng: random.R
     stuck_at = if rng.chance(0.8) { rng.choice(current.open_entries) } else { none }
     at = stuck_at else rng.below(menus.size)
     var picks = copy current.picks
-    picks[at] = try pick(menus[at], edit rng)
+    picks[at] = pick(menus[at], edit rng) else panic("each menu gave a first pick")
     if picks == current.picks { continue }
 
     // Putting up with a slightly worse draft gets the search out of a rut.
