@@ -25,6 +25,7 @@ candidates that each step lists and why it strikes some out.
 The puzzle is always printed as text. Without `--seed`, a fresh seed is reported on standard error.
 Keep it from contestants, since it leads to the key. The largest puzzles take a few seconds at most.
 The exit code is 2 for a bad option, and 1 if a file, the text or a fresh seed can't be written.
+A pipe that's closed early gives 141.
 
 ## How sure it is
 
@@ -39,8 +40,8 @@ is printed.
 - It has no guess. A step uses only a printed clue and what earlier steps have shown. A new list has
   exactly the numbers that fit its clue and its pattern, such as `3__`, and a pattern has only digits
   that are already known. A candidate is struck out just if the clue or a crossing rules it out.
-- No step's list of candidates is longer than the grade allows, and a clue that joins three entries
-  never has the reader try more pairs than that.
+- No step's list of candidates is longer than the chosen grade allows, and a clue that joins three
+  entries never has the reader try more pairs than that.
 
 **Checked on every puzzle,** with a proof that the check is right and can't be skipped:
 - Every entry has a clue, every clue is true, and no entry begins with zero.
@@ -48,7 +49,8 @@ is printed.
 - Without the crossings, the clues leave every entry at least two answers.
 
 It's also proved that the heights of the parts of the puzzle's picture add up to no more than an A4
-page holds. That its squares stay at least 32 pixels wide is checked as it's drawn.
+page holds. That its squares stay at least 32 pixels wide is checked as it's drawn. And it's proved
+that the key's text is made only with `--key`, and its picture only with `--key-svg`.
 
 **Checked on every puzzle, by code that's only tested:**
 - A medium or hard puzzle can't be finished by such steps with the shorter lists of the grade below.
@@ -66,5 +68,6 @@ tested:**
   src/transcript.tests copies them out by where their shapes land.
 - That no words in a picture overlap or run off the page, in a font as wide as DejaVu Sans. The
   pictures ask for Helvetica or Arial, which are narrower.
+- That each output goes where it should, and that the puzzle's own text and picture show no answer.
 - The smaller rules in NOTES.md, and that a middle digit doesn't shorten a list of squares and the like.
 - That the search ends, and proposes only puzzles that pass. It tries new grids until one works.
