@@ -23,7 +23,9 @@ candidates that each step lists and why it strikes some out.
 | `--key-svg FILE` | Saves the key as a picture, as wide as A4 and as long as its steps need. |
 
 The puzzle is always printed as text. Without `--seed`, a fresh seed is reported on standard error.
-Keep it from contestants, since it leads to the key. The largest puzzles take a few seconds at most.
+Keep it from contestants, since it leads to the key. The largest puzzles take two or three seconds,
+and now and then ten.
+
 The exit code is 2 for a bad option, and 1 if a file, the text or a fresh seed can't be written.
 A pipe that's closed early gives 141.
 
