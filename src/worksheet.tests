@@ -80,6 +80,36 @@ test "a middle digit shortens a list of digit sums, but not a list of squares" {
   expect sheet.consider(sums, 2)?.listed == [121, 220]
 }
 
+// Writes digits in 1 Across, as in "1_11", by settling the entries that cross it.
+fn sheet_with(digits: Str) -> (Worksheet, Move) {
+  shape = grid_of(["0000", "0000", "####", "####"])
+  var sheet = Worksheet.new(shape.entries)
+  for place, byte in digits.bytes {
+    digit = byte.to_digit(10) else continue
+    down = entry_named(shape, "{place + 1} Down")
+    step = sheet.play(Move { entry: down, clue: none }, 90)
+    sheet.record(Step { ..step, kept: step.kept.filter(number => number / 10 == digit) })
+  }
+
+  across = entry_named(shape, "1 Across")
+  (sheet, Move { entry: across, clue: Clue { entry: across, rule: :alone(:triangular) } })
+}
+
+test "last digits don't shorten a list of triangular numbers" {
+  (sheet, move) = sheet_with("__31")
+  expect sheet.consider(move, 95) is none
+  expect sheet.consider(move, 96)?.kept == [1431]
+}
+
+test "the triangular numbers like 1_11 count as all 18 like 1___" {
+  (sheet, move) = sheet_with("1_11")
+  expect sheet.consider(move, 12) is none
+
+  step = sheet.consider(move, 24) else panic("hard allows 18")
+  expect step.pattern == [1, none, none, none]
+  expect step.listed.size == 18 and step.kept == [1711]
+}
+
 test "no candidate puts a zero at the start of a crossing entry" {
   sheet = Worksheet.new([named("2 Down")])
   step = sheet.consider(by_own_clue("1 Across", :alone(:digits_add_to(2))), 6)
