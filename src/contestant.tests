@@ -226,10 +226,13 @@ fn Paper.digits_of(self, question: Question) -> Text {
 }
 
 // Someone who runs through the squares, the multiples and so on gets no help from a middle digit.
+// With triangular numbers, they get none from any digit after a blank.
 fn helpful_digits(written: Str, wording: Str) -> Text {
   is_run = wording.starts_with("A ") and wording != "A palindrome"
   (some(first), some(last)) = (written.find('_'), written.find_last('_')) else return written
-  if is_run {
+  if wording == "A triangular number" {
+    written[..first].pad_end(written.size, '_')
+  } else if is_run {
     written[..first] + "_".repeat(last - first) + written[last..]
   } else {
     written
@@ -477,4 +480,10 @@ test "the same goes for any seed" (seed: Int, grade: Grade) {
 test "the same goes for a large puzzle" {
   set_time_limit(120s)
   sit_the_contest(each(6..9), each(Grade.all), 1)
+}
+
+test "the same goes for seeds that have had triangular numbers with known last digits" {
+  set_time_limit(120s)
+  (side, grade, seed) = each((5, Grade.medium, 96), (3, :hard, 7))
+  sit_the_contest(side, grade, seed)
 }

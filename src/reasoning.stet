@@ -19,6 +19,7 @@ pub spec fn is_sound(entries: [Entry], steps: [Step], limit: Int) -> Bool {
 pub spec fn follows(entries: [Entry], earlier: [Step], step: Step) -> Bool {
   has_right_list(earlier, step)
     and uses_known_digits(entries, earlier, step.move.entry, step.pattern)
+    and counts_triangular_numbers(step)
     and keeps_what_fits(entries, earlier, step)
 }
 
@@ -47,6 +48,18 @@ pub spec fn uses_known_digits(
         could_hold(entries, earlier, entry.square(place), digit) == (digit == known)
       }
     }
+  }
+}
+
+// A reader can't skip to the triangular numbers that have some digit after a blank. So a new list
+// of them isn't shortened by one, and has all that the reader must run through.
+pub spec fn counts_triangular_numbers(step: Step) -> Bool {
+  if step.starts_list and step.move.clue is some(clue) and clue.rule is :alone(:triangular) {
+    every place in 1..step.pattern.size {
+      if step.pattern[place - 1] is none { step.pattern[place] is none }
+    }
+  } else {
+    true
   }
 }
 
