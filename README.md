@@ -43,7 +43,8 @@ is printed.
   exactly the numbers that fit its clue and its pattern, such as `3__`, and a pattern has only digits
   that are already known. A candidate is struck out just if the clue or a crossing rules it out.
 - No step's list of candidates is longer than the chosen grade allows, and a clue that joins three
-  entries never has the reader try more pairs than that.
+  entries never has the reader try more pairs than that. A new list of triangular numbers is
+  never shortened by a digit that comes after a blank.
 
 **Checked on every puzzle,** with a proof that the check is right and can't be skipped:
 - Every entry has a clue, every clue is true, and no entry begins with zero.

@@ -128,13 +128,18 @@ pub fn Operation.holds(self, number: Number, left: Number, right: Number) -> Boo
 
 pub type Rule = alone(Property) | linked(Link, Entry) | combined(Operation, Entry, Entry)
 
-// Returns true if a reader finds the rule's numbers by running through them in order, and not by
-// working from their digits or from another entry's list.
-pub fn Rule.is_sequence(self) -> Bool {
+// Which of an entry's known digits spare the reader some listing.
+pub type Help = any_digits | digits_at_ends | digits_at_start
+
+// Someone who's running through the squares, say, can skip to those that start or end the right
+// way. But to find the ones like _2_ they have to list them all, and few can skip to the triangular
+// numbers like __31. Any digit helps someone who works from the digits or from another list.
+pub fn Rule.help(self) -> Help {
   match self {
-    :alone(:palindrome | :digits_add_to(_) | :digits_multiply_to(_)) => false
-    :alone(_) | :linked(:multiple | :factor, _) => true
-    :linked(_, _) | :combined(_, _, _) => false
+    :alone(:triangular) => :digits_at_start
+    :alone(:palindrome | :digits_add_to(_) | :digits_multiply_to(_)) => :any_digits
+    :alone(_) | :linked(:multiple | :factor, _) => :digits_at_ends
+    :linked(_, _) | :combined(_, _, _) => :any_digits
   }
 }
 

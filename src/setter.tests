@@ -33,6 +33,12 @@ test "no order of steps finishes a puzzle with the lists of the grade below" {
   expect not made.shape.entries.all(entry => sheet.is_settled(entry))
 }
 
+test "triangular numbers start lists in both medium and hard puzzles" {
+  grade = each(Grade.medium, :hard)
+  steps = List.filled_by(6, seed => make(3, grade, seed)).flat_map(made => made.steps)
+  expect steps.any(step => step.starts_list and step.move.clue?.rule is some(:alone(:triangular)))
+}
+
 test "a seed always gives the same puzzle, and another seed gives another" {
   expect make(3, :medium, 7).clues == make(3, :medium, 7).clues
   expect make(3, :medium, 7).clues != make(3, :medium, 8).clues

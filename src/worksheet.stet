@@ -180,9 +180,7 @@ pub fn Worksheet.is_settled(self, entry: Entry) -> Bool {
   true
 }
 
-// Returns the written digits that spare the reader some listing. Someone who's running through the
-// squares, say, can skip to those that start or end the right way. But to find the ones like _2_
-// they have to list them all.
+// Returns the written digits that spare the reader some listing.
 fn Worksheet.pattern(self, move: Move) -> List<Digit?> {
   claim result.size == move.entry.length
   claim every place, digit in result {
@@ -191,11 +189,14 @@ fn Worksheet.pattern(self, move: Move) -> List<Digit?> {
 
   digits = move.entry.squares().map(square => written(@marks[square]))
   clue = move.clue else return digits
-  if not clue.rule.is_sequence() { return digits }
-
   first_blank = digits.find_where(digit => digit is none) else return digits
-  last_blank = digits.find_last_where(digit => digit is none) else return digits
-  List.filled_by(digits.size, place => if first_blank < place < last_blank {
+  last_unused = match clue.rule.help() {
+    :any_digits => return digits
+    :digits_at_ends => digits.find_last_where(digit => digit is none) else return digits
+    :digits_at_start => digits.size - 1
+  }
+
+  List.filled_by(digits.size, place => if first_blank <= place <= last_unused {
     none
   } else {
     digits[place]
