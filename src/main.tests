@@ -1,5 +1,5 @@
 // These tests run the real main on a simulated machine.
-import server/scenarios { CommandResult, read_file, run_command }
+import server/scenarios { CommandResult, read_file, run_command, write_file }
 
 fn with_tool(scene: fn()) { scenarios.run(main, autostart: false, scene) }
 
@@ -47,6 +47,28 @@ test "a picture that can't be saved is reported" with scenarios {
       exit_code: 1,
       stderr: "crossnumber: \"nowhere/puzzle.svg\": no such file or folder\n",
     }
+  })
+}
+
+test "a key that can't be saved leaves the old puzzle beside the old key" with scenarios {
+  with_tool(() => {
+    expect run_command("-s 1 --svg puzzle.svg --key-svg key.svg").exit_code == 0
+    pair = (read_file("puzzle.svg"), read_file("key.svg"))
+    expect run_command("-s 2 --svg puzzle.svg --key-svg missing/key.svg") == CommandResult {
+      exit_code: 1,
+      stderr: "crossnumber: \"missing/key.svg\": no such file or folder\n",
+    }
+
+    expect (read_file("puzzle.svg"), read_file("key.svg")) == pair
+  })
+}
+
+test "a key that has a folder's name leaves no puzzle" with scenarios {
+  with_tool(() => {
+    write_file("answers/round1.svg", "old key\n")
+    expect run_command("-s 2 -k --svg puzzle.svg --key-svg answers")
+      == CommandResult { exit_code: 1, stderr: "crossnumber: \"answers\": it's a folder\n" }
+    expect read_file("puzzle.svg") is none and read_file("answers/round1.svg") == "old key\n"
   })
 }
 
