@@ -1,5 +1,6 @@
 // These tests run the real main on a simulated machine.
-import server/scenarios { CommandResult, read_file, run_command, write_file }
+import file_details
+import server/scenarios { CommandResult, main_host, read_file, run_command, write_file }
 
 fn with_tool(scene: fn()) { scenarios.run(main, autostart: false, scene) }
 
@@ -69,6 +70,59 @@ test "a key that has a folder's name leaves no puzzle" with scenarios {
     expect run_command("-s 2 -k --svg puzzle.svg --key-svg answers")
       == CommandResult { exit_code: 1, stderr: "crossnumber: \"answers\": it's a folder\n" }
     expect read_file("puzzle.svg") is none and read_file("answers/round1.svg") == "old key\n"
+  })
+}
+
+fn all_files() -> Map<Text, List<u8>> { main_host().edit_disk(disk => copy disk.files) }
+
+// Runs a command that has to fail for the file `name`, and to leave no trace.
+fn expect_nothing_saved(command: Str, name: Str) {
+  before = all_files()
+  outcome = run_command(command)
+  expect outcome.exit_code == 1 and outcome.stdout == ""
+  expect outcome.stderr.contains("crossnumber: \"{name}\": ")
+  expect all_files() == before
+}
+
+test "whatever is wrong with either picture's name, no file is made or changed" with scenarios {
+  bad = each(
+    "missing/page.svg",
+    "folder/old.svg/page.svg",
+    "locked/old.svg",
+    "locked/new.svg",
+    "read-only.svg",
+    "folder",
+    "folder/",
+    ".",
+    "link-to-folder",
+    "pipe",
+  )
+
+  good = each("folder/old.svg", "folder/new.svg")
+  (puzzle, key) = each((good, bad), (bad, good))
+  with_tool(() => {
+    for name in ["folder/old.svg", "locked/old.svg", "read-only.svg"] { write_file(name, "old") }
+    main_host().run_function(() => {
+      file_details.chmod("locked", 0o555)
+      file_details.chmod("read-only.svg", 0o444)
+      file_details.make_symlink("folder", "link-to-folder")
+      file_details.make_pipe("pipe", 0o666)
+    })
+
+    expect_nothing_saved("-n 3 -g easy -s 2 -k --svg {puzzle} --key-svg {key}", bad)
+  })
+}
+
+test "a disk with room for only one picture gets neither" with scenarios {
+  made = setter.make(3, :easy, 2)
+  sizes = [svg_puzzle.picture(made).size, svg_key.picture(made, 2).size]
+  room = each(0, sizes[0], sizes[1], sizes.sum() - 1)
+  with_tool(() => {
+    for name in ["puzzle.svg", "key.svg"] { write_file(name, "") }
+    main_host().edit_disk(disk => { disk.free_bytes = room })
+    before = all_files()
+    outcome = run_command("-n 3 -g easy -s 2 --svg puzzle.svg --key-svg key.svg")
+    expect outcome.exit_code == 1 and outcome.stdout == "" and all_files() == before
   })
 }
 

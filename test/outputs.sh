@@ -40,3 +40,25 @@ done
 "$PROGRAM" -n 3 -s 5 --svg /dev/null > /dev/null 2> /dev/null
 "$PROGRAM" -n 3 -s 5 --svg /dev/stdout | cat > both
 cat expected/svg expected/stdout | cmp - both
+"$PROGRAM" -n 3 -s 5 --svg page --key-svg /dev/stdout | cat > both
+cat expected/key-svg expected/stdout | cmp - both
+cmp page expected/svg
+
+# It can't be taken back either, so it gets nothing if the other picture can't be saved. And if it
+# fails itself, the other picture's file is left alone.
+mkfifo pipe
+echo old > page
+for pair in "svg key-svg" "key-svg svg"; do
+  set -- $pair
+  for bad in missing/page expected expected/ pipe; do
+    { "$PROGRAM" -n 3 -s 5 --$1 /dev/stdout --$2 $bad 2> err || echo "exit $?"; } | cat > out
+    test "$(cat out)" = "exit 1"
+    grep -q "$bad" err
+  done
+
+  if [ -c /dev/full ]; then
+    send $1 page $2 /dev/full
+    test $code = 1
+    test "$(cat page)" = old
+  fi
+done
