@@ -14,6 +14,8 @@ None.
    may be.
 7. Every step of the key's picture is whole, on one sheet, and in order: down a sheet's left column,
    then its right, and then on to the next sheet.
+8. A picture that can't be saved leaves both files as they were. The run then exits with 1, names that
+   file, and prints nothing on standard output.
 
 ## Other rules that a user would notice
 - To list a candidate is to write down a number that fits a clue and the digits already in the grid,
@@ -45,5 +47,4 @@ None.
 - `--svg` and `--key-svg` replace existing files. They're refused if they name the same one, or the one
   that standard output or standard error is sent to. If they meet through a link to a file that doesn't
   exist yet, the puzzle is saved before the refusal. A named pipe is refused.
-- The puzzle's picture is saved first, then the key's, and then the text is printed. A failure stops
-  there and undoes nothing, so a new puzzle may be left beside an older key.
+- The text is printed after the pictures are saved, and they stay if printing fails.

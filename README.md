@@ -29,6 +29,14 @@ and now and then ten.
 The exit code is 2 for a bad option, and 1 if a file, the text or a fresh seed can't be written.
 A pipe that's closed early gives 141.
 
+If either picture can't be saved, as when its folder is missing or can't be written, its name is a
+folder's or the disk is full, neither file is made or changed, and no puzzle is printed. Both are
+written in full under hidden names, and then renamed one after the other. So these can still part a
+pair, and after any of them you should save both again:
+- A power cut, a kill or a failing disk between the two renames.
+- A key's file that can be written but not renamed over, such as one that's mounted by itself.
+- Two runs that save to the same names at once, or a run that saves just one of the pictures.
+
 ## How sure it is
 
 A search proposes each puzzle, and src/puzzle.stet works through it as a reader would before anything
@@ -72,5 +80,6 @@ tested:**
 - That no words in a picture overlap or run off the page, in a font as wide as DejaVu Sans. The
   pictures ask for Helvetica or Arial, which are narrower.
 - That each output goes where it should, and that the puzzle's own text and picture show no answer.
+- That a picture that can't be saved leaves both files as they were.
 - The smaller rules in NOTES.md, and that a middle digit doesn't shorten a list of squares and the like.
 - That the search ends, and proposes only puzzles that pass. It tries new grids until one works.

@@ -1,9 +1,10 @@
-// The command line. This is the only module that reaches the outside world.
+// The command line. Only this module and saving.stet reach the outside world.
 import cli
 import io
 import unix { Stderr }
 import ./grades { Grade }
 import ./grid { Side }
+import ./saving { Picture }
 import ./setter
 import ./svg_key
 import ./svg_puzzle
@@ -40,7 +41,12 @@ fn has_shared_file(options: Options) -> Bool {
   if options.svg is some(puzzle) and is_printed_to(puzzle.path()) { return true }
   key = options.key_svg else return false
   is_printed_to(key.path())
-    or (options.svg is some(puzzle) and io.is_within(key.path(), puzzle.path()))
+    or (options.svg is some(puzzle) and is_same_place(key.path(), puzzle.path()))
+}
+
+// Unlike `io.is_same_file`, this works for a file that doesn't exist yet.
+fn is_same_place(one: Path, other: Path) -> Bool {
+  io.is_within(one, other) and io.is_within(other, one)
 }
 
 // As in `--svg FILE > FILE`. A pipe or a terminal is only added to, so it can be shared.
@@ -64,11 +70,21 @@ fn run(options: Options) -> u8 {
 
   seed = options.seed else fresh_seed()
   made = setter.make(options.size, options.grade, seed)
-  if options.svg is some(file) { io.save(file.path(), svg_puzzle.picture(made)) }
+  var pictures = List<Picture>()
+  if options.svg is some(file) {
+    pictures.push(Picture { path: file.path(), svg: svg_puzzle.picture(made) })
+  }
 
-  // A link to a file that didn't exist only shows where it leads once that file has been saved.
-  if has_shared_file(options) { return refuse_shared_file() }
-  if options.key_svg is some(file) { io.save(file.path(), svg_key.picture(made, seed)) }
+  if options.key_svg is some(file) {
+    pictures.push(Picture { path: file.path(), svg: svg_key.picture(made, seed) })
+  }
+
+  saving.save_together(pictures) catch failure {
+    match failure {
+      :not_saved(error) => fail error
+      :shared_file => return refuse_shared_file()
+    }
+  }
 
   var text = text_sheet.puzzle_text(made)
   if options.key { text += "\n" + text_sheet.key_text(made, seed) }

@@ -101,9 +101,11 @@ test "whatever is wrong with either picture's name, no file is made or changed" 
   good = each("folder/old.svg", "folder/new.svg")
   (puzzle, key) = each((good, bad), (bad, good))
   with_tool(() => {
-    for name in ["folder/old.svg", "locked/old.svg", "read-only.svg"] { write_file(name, "old") }
+    for folder in ["folder", "locked", "shut"] { write_file("{folder}/old.svg", "old") }
+    write_file("read-only.svg", "old")
     main_host().run_function(() => {
       file_details.chmod("locked", 0o555)
+      file_details.chmod("shut", 0)
       file_details.chmod("read-only.svg", 0o444)
       file_details.make_symlink("folder", "link-to-folder")
       file_details.make_pipe("pipe", 0o666)
@@ -130,6 +132,11 @@ test "the key can't be saved over the puzzle" with scenarios {
   with_tool(() => {
     expect run_command("-n 3 -s 5 --svg page.svg --key-svg ./page.svg").exit_code == 2
     expect read_file("page.svg") is none
+
+    write_file("key.svg", "old key\n")
+    refusal = run_command("-s 2 --svg key.svg --key-svg key.svg")
+    expect refusal.exit_code == 2 and refusal.stdout == "" and refusal.stderr.contains("separate")
+    expect read_file("key.svg") == "old key\n"
   })
 }
 
@@ -243,6 +250,70 @@ test "an easy seed keeps its puzzle and its key" with scenarios {
         8. 3 Across: A square, like _56.
            Candidates: 256
            Answer: 256
+
+      """
+  })
+}
+
+test "an easy seed keeps its puzzle, and its pictures replace an older pair" with scenarios {
+  set_time_limit(120s)
+  with_tool(() => {
+    write_file("puzzle.svg", "old puzzle\n")
+    write_file("key.svg", "old key\n")
+    outcome = run_command("-n 6 -g easy -s 7 --svg puzzle.svg --key-svg key.svg")
+    expect outcome.exit_code == 0
+    expect read_file("puzzle.svg")?.contains("<title>Cross-Number</title>") == true
+    expect read_file("key.svg")?.contains("Easy, size 6, seed 7") == true
+    expect outcome.stdout == """
+      CROSS-NUMBER
+
+      Put one digit in each white square, so that every clue is true.
+      No entry begins with zero, and only one filling works.
+      Easy: you never need to list more than 6 candidates at a time.
+
+      +-----+-----+-----+-----+-----+-----+
+      |1    |2    |     |#####|3    |4    |
+      |     |     |     |#####|     |     |
+      +-----+-----+-----+-----+-----+-----+
+      |5    |     |#####|6    |     |     |
+      |     |     |#####|     |     |     |
+      +-----+-----+-----+-----+-----+-----+
+      |7    |     |8    |     |#####|#####|
+      |     |     |     |     |#####|#####|
+      +-----+-----+-----+-----+-----+-----+
+      |#####|#####|9    |     |10   |11   |
+      |#####|#####|     |     |     |     |
+      +-----+-----+-----+-----+-----+-----+
+      |12   |13   |     |#####|14   |     |
+      |     |     |     |#####|     |     |
+      +-----+-----+-----+-----+-----+-----+
+      |15   |     |#####|16   |     |     |
+      |     |     |#####|     |     |     |
+      +-----+-----+-----+-----+-----+-----+
+
+      Across
+        1. 12 Across minus 10 Down
+        3. A cube
+        5. 13 Down written backward
+        6. A palindrome
+        7. Its digits add up to 22
+        9. A square
+       12. Its digits add up to 15
+       14. The digit sum of 4 Down
+       15. 1 Down divided by 4
+       16. Six times 3 Across
+
+      Down
+        1. A power of 2
+        2. 8 Down minus 8
+        3. A prime
+        4. A square
+        6. 6 Across plus 3 Down
+        8. A square
+       10. A palindrome
+       11. A palindrome
+       12. 15 Across plus 3 Down
+       13. A multiple of 13
 
       """
   })
