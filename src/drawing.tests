@@ -21,6 +21,7 @@ pub data Writing {
 pub data Drawing {
   width: Int = 0,
   height: Int = 0,
+  style: Text = "",
   rects: List<Rect> = [],
   writings: List<Writing> = [],
   discs: List<Point> = [],
@@ -71,6 +72,8 @@ pub fn read(svg: Str) -> Drawing {
       :end(name) => expect open.pop()?.name == name
       :text(words) => if outer.name == "text" {
         drawing.writings[drawing.writings.size - 1].words += words
+      } else if outer.name == "style" {
+        drawing.style += words
       } else {
         expect words.is_blank() or outer.name == "title"
       }
@@ -88,7 +91,7 @@ fn Drawing.add(edit self, tag: html.Tag, element: Open, layer: Int) {
   width = number(tag, "width")
   height = number(tag, "height")
   match tag.name {
-    "g" | "title" => {}
+    "g" | "title" | "style" => {}
     "svg" => {
       expect tag.get("viewbox") == "0 0 {width} {height}"
       @width = width
@@ -156,6 +159,9 @@ fn Drawing.expect_room_for_words(self) {
     }
   }
 }
+
+// The only style is the paper's, since any other might move or hide something.
+pub fn Drawing.expect_a4_paper(self) { expect @style == `@page { size: A4; margin: 0 }` }
 
 // No writing starts in the page's margins, or is under a later shape or in its background's color.
 pub fn Drawing.expect_legible(self) {

@@ -43,16 +43,21 @@ pub fn side_by_side(left: Block, right: Block) -> Block {
 pub fn document(title: Str, blocks: [Block]) -> Text {
   body = stacked(blocks)
   height = max(page_height, body.height + 2 * margin)
-  page: Html = """
-    <svg xmlns="http://www.w3.org/2000/svg" width="{page_width}" height="{height}" viewBox="0 0 {page_width} {height}" font-family="Helvetica, Arial, sans-serif" fill="{ink}">
+  contents: Html = """
     <title>{title}</title>
     <rect width="{page_width}" height="{height}" fill="white"/>
     <g transform="translate({margin} {margin})">
     {body.markup}</g>
+    """
+
+  // An Html can't have a style inside an svg, so this much is plain text, with no words to escape.
+  """
+    <svg xmlns="http://www.w3.org/2000/svg" width="{page_width}" height="{height}" viewBox="0 0 {page_width} {height}" font-family="Helvetica, Arial, sans-serif" fill="{ink}">
+    <style>@page \{ size: A4; margin: 0 }</style>
+    {contents.text()}
     </svg>
 
     """
-  page.text()
 }
 
 pub fn masthead(title: Str, corner: Str) -> Block {

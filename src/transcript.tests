@@ -139,6 +139,7 @@ fn above_grid(page: Drawing) -> List<Text> {
 pub fn expect_puzzle_matches_text(made: Puzzle) {
   page = drawing.read(svg_puzzle.picture(made))
   expect (page.width, page.height) == (794, 1123)  // That's A4, at 96 pixels to the inch.
+  page.expect_a4_paper()
   page.expect_legible()
   head = above_grid(page)
   lines = [head[0].upper_ascii(), ""]
@@ -156,6 +157,7 @@ pub fn expect_puzzle_matches_text(made: Puzzle) {
 
 fn expect_key_matches_text(made: Puzzle, seed: Int) {
   page = drawing.read(svg_key.picture(made, seed))
+  page.expect_a4_paper()
   page.expect_legible()
   heading = page.writings.first_where(writing => writing.words == "Order of attack")
     else panic("there's no order of attack")
