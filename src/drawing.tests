@@ -132,6 +132,8 @@ pub fn Drawing.is_on_disc(self, point: Point) -> Bool {
   @discs.any(center => (center.x - point.x).abs() + (center.y - point.y).abs() < 10)
 }
 
+const border = 36
+
 // The part of the page that some words take up.
 type Patch { left: Int, right: Int, top: Int, bottom: Int }
 
@@ -148,11 +150,11 @@ fn Writing.patch(self) -> Patch {
   Patch { left, right: left + width, top, bottom: top + @size }
 }
 
-// Even in a wide font, no words run into others, or come within 5 mm of the paper's edge.
+// Even in a wide font, no words run into others, or into the border at either side.
 fn Drawing.expect_room_for_words(self) {
   patches = @writings.map(writing => writing.patch()).sorted_by(patch => patch.top)
   for at, patch in patches {
-    expect 19 <= patch.left and patch.right <= @width - 19
+    expect border <= patch.left and patch.right <= @width - border
     for lower in patches[at + 1..] {
       if lower.top >= patch.bottom { break }
       expect patch.right <= lower.left or lower.right <= patch.left

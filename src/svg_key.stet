@@ -67,8 +67,8 @@ fn step_columns(made: Puzzle) -> Block {
 
 const indent = 30
 
-// A line of digits has to fit even if the viewer falls back on a wider font than Arial.
-const characters_per_line = 50.0
+// A line has to stay out of the border even if the viewer falls back on a wider font than Arial.
+const characters_per_line = 46.0
 
 fn step_block(number: Int, step: Step, shape: Grid) -> Block {
   title = Block {

@@ -1,3 +1,4 @@
+import ./drawing
 import ./font
 import ./helpers { ring_puzzle, texts_in }
 import ./setter
@@ -27,9 +28,19 @@ test "every white square is settled by exactly one step" {
   expect settled.sorted() == whites.keys().sorted()
 }
 
-test "a line that's full of numbers stops short of the next column" {
-  remark = "The clue leaves 1891, 3721, 4331, 4941, 5551, 6161, 7381, 8601 and 9211."
-  for line in texts_in(svg_page.stacked(paragraph(remark, ink)).markup.text()) {
-    expect indent + font.width(line, 12) < svg_page.text_width - column_width
+test "the widest lines stop short of the next column, and of the border" {
+  down = each("9 Down", "20 Down")
+  sentence = each(
+    "The clue leaves 1891, 3721, 4331, 4941, 5551, 6161, 7381, 8601 and 9211.",
+    "The clue leaves {"8888, ".repeat(each(0..24))}8888 and 8888.",
+    "Use the clue to {down}, \"{down} minus {down}\", like 8___.",
+    "Go back to its list. Use the clue to {down}, \"{down} minus {down}\".",
+    "The second digit must be 8, because of {down}.",
+  )
+
+  for line in drawing.read(svg_page.stacked(paragraph(sentence, ink)).markup.text()).writings {
+    right = line.at.x + font.width(line.words, line.size)
+    expect right < svg_page.text_width - column_width
+    expect right <= column_width + 52 - 36  // The margin is 52, of which 36 have to stay blank.
   }
 }
