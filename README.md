@@ -20,11 +20,14 @@ candidates that each step lists and why it strikes some out.
 | `-s`, `--seed N` | Makes the same puzzle again, given the same size and grade. |
 | `-k`, `--key` | Prints the key after the puzzle. |
 | `--svg FILE` | Saves the puzzle as a picture, the size of an A4 page. |
-| `--key-svg FILE` | Saves the key as a picture, as wide as A4 and as long as its steps need. |
+| `--key-svg FILE` | Saves the key as one picture of as many A4 sheets as it needs, one below another. |
 
 The puzzle is always printed as text. Without `--seed`, a fresh seed is reported on standard error.
 Keep it from contestants, since it leads to the key. The largest puzzles take two or three seconds,
 and now and then ten.
+
+To print a picture, open it in a browser. Both ask for A4 paper with no margin added, so the puzzle
+takes one page, and the key one for each of its numbered sheets.
 
 The exit code is 2 for a bad option, and 1 if a file, the text or a fresh seed can't be written.
 A pipe that's closed early gives 141.
@@ -59,9 +62,13 @@ is printed.
 - The first step uses a clue that mentions no other entry.
 - Without the crossings, the clues leave every entry at least two answers.
 
-It's also proved that the heights of the parts of the puzzle's picture add up to no more than an A4
-page holds. That its squares stay at least 32 pixels wide is checked as it's drawn. And it's proved
-that the key's text is made only with `--key`, and its picture only with `--key-svg`.
+**Also proved:**
+- The heights of the parts on the puzzle's page, and on each sheet of the key, add up to no more than
+  an A4 page holds. That the puzzle's squares stay at least 32 pixels wide, and that no one part of the
+  key is too tall for a sheet, are checked as they're drawn.
+- The key's layout (src/sheets.stet) puts each step whole in one column of one sheet, in order, and
+  leaves no sheet empty. That the parts are drawn there, within their heights, is only tested.
+- The key's text is made only with `--key`, and its picture only with `--key-svg`.
 
 **Checked on every puzzle, by code that's only tested:**
 - A medium or hard puzzle can't be finished by such steps with the shorter lists of the grade below.
@@ -75,10 +82,12 @@ tested:**
 - That the text shows the puzzle that was checked, and that the key's explanations are true. An
   independent contestant (src/contestant.tests) reads the printed page, finds all its fillings, and
   redoes each step of the key, checking every sentence.
-- That the pictures show the same as the text, and that the puzzle's is an A4 page.
-  src/transcript.tests copies them out by where their shapes land.
-- That no words in a picture overlap or run off the page, in a font as wide as DejaVu Sans. The
-  pictures ask for Helvetica or Arial, which are narrower.
+- That the pictures show the same as the text, that each sheet of the key says which it is, and that
+  no heading is parted from what it heads. src/transcript.tests copies them out a sheet at a time, by
+  where their shapes land.
+- That no words in a picture overlap or reach the border of 36 pixels, in a font as wide as DejaVu
+  Sans. The pictures ask for Helvetica or Arial, which are narrower.
+- That Chromium prints one A4 page for each sheet (test/print.sh, which is skipped without Chromium).
 - That each output goes where it should, and that the puzzle's own text and picture show no answer.
 - That a picture that can't be saved leaves both files as they were.
 - The smaller rules in NOTES.md, and that a middle digit doesn't shorten a list of squares and the like.

@@ -162,6 +162,57 @@ fn Drawing.expect_room_for_words(self) {
   }
 }
 
+const sheet_height = 1123  // That's A4, at 96 pixels to the inch.
+
+// Cuts the drawing into sheets, having seen that all but the background is inside some sheet's
+// border. Each sheet's shapes are measured from its own corner.
+pub fn Drawing.sheets(self) -> List<Drawing> {
+  expect @width == 794 and @height > 0 and @height % sheet_height == 0
+  ground = @rects[0]
+  expect ground.corner == Point { x: 0, y: 0 } and ground.fill == "white"
+  expect (ground.width, ground.height) == (@width, @height)
+
+  blank = Drawing {
+    width: @width,
+    height: sheet_height,
+    rects: [Rect { ..ground, height: sheet_height }],
+  }
+
+  var sheets = List.filled(@height / sheet_height, blank)
+  for rect in @rects[1..] {
+    at = @sheet_of(rect.corner, rect.corner.moved(rect.width, rect.height))
+    sheets[at].rects.push(Rect { ..rect, corner: rect.corner.on_sheet() })
+  }
+
+  for writing in @writings {
+    patch = writing.patch()
+    at = @sheet_of(Point { x: patch.left, y: patch.top }, Point { x: patch.right, y: patch.bottom })
+    sheets[at].writings.push(Writing { ..writing, at: writing.at.on_sheet() })
+  }
+
+  for center in @discs {
+    sheets[@sheet_of(center.moved(-11, -11), center.moved(11, 11))].discs.push(center.on_sheet())
+  }
+
+  for (from, to) in @strokes {
+    sheets[@sheet_of(from, to)].strokes.push((from.on_sheet(), to.on_sheet()))
+  }
+
+  sheets
+}
+
+fn Point.on_sheet(self) -> Point { Point { x: @x, y: @y % sheet_height } }
+
+// Returns the one sheet that has both these corners of a shape inside its border.
+fn Drawing.sheet_of(self, one: Point, other: Point) -> Int {
+  expect one.y / sheet_height == other.y / sheet_height
+  for point in [one.on_sheet(), other.on_sheet()] {
+    expect border <= point.x <= @width - border and border <= point.y <= sheet_height - border
+  }
+
+  one.y / sheet_height
+}
+
 // The only style is the paper's, since any other might move or hide something.
 pub fn Drawing.expect_a4_paper(self) { expect @style == `@page { size: A4; margin: 0 }` }
 

@@ -1,21 +1,55 @@
-// The organizer's page: the filled grid, the answers, and an order of attack.
+// The organizer's sheets: the filled grid, the answers, and an order of attack.
 import markup
 import unicode/wrapping
 import ./explain
 import ./grid { Grid, Square }
 import ./numbers { Number }
 import ./puzzle { Puzzle }
-import ./svg_page { Block, accent, column_width, faint, gap, ink, note }
+import ./sheets { Sheet }
+import ./svg_page { Block, accent, column_width, faint, gap, ink, note, stacked }
 import ./worksheet { Step }
 
+const key_title = "Cross-Number Key"
+const room = svg_page.text_height - svg_page.masthead_height
+
 pub fn picture(made: Puzzle, seed: Int) -> Text {
+  clues = stacked([gap(24), svg_page.clue_columns(made, entry => "{entry.read(made.solution)}")])
+  heading = stacked([
+    gap(24),
+    svg_page.heading("Order of attack", svg_page.text_width),
+    note("No list has more than {made.grade.limit} candidates. □ stands for any digit."),
+    gap(14),
+  ])
+
+  steps = List.filled_by(made.steps.size, at => step_block(at + 1, made.steps[at], made.shape))
+  laid = sheets.lay_out([filled_grid(made), clues], heading, steps, room)
+  corner = "{made.grade.title}, size {made.shape.side}, seed {seed}"
+  svg_page.document(
+    key_title,
+    List.filled_by(laid.size, at => page(laid[at], corner, "Sheet {at + 1} of {laid.size}")),
+  )
+}
+
+fn page(sheet: Sheet, corner: Str, place: Str) -> Block {
+  claim if sheet.fits(room) { result.height <= svg_page.text_height }
+
+  above_corner = Block {
+    height: 0,
+    markup: "<text x='{svg_page.text_width}' y='10' text-anchor='end' font-size='12' fill='{faint}'>{place}</text>",
+  }
+
+  stacked([
+    above_corner,
+    svg_page.masthead(key_title, corner),
+    stacked(sheet.top),
+    svg_page.side_by_side(stacked(sheet.left), stacked(sheet.right)),
+  ])
+}
+
+fn filled_grid(made: Puzzle) -> Block {
   box = min(72, 456 / made.shape.side)
   settled_at = settling_steps(made)
-  svg_page.document("Cross-Number Key", [
-    svg_page.masthead(
-      "Cross-Number Key",
-      "{made.grade.title}, size {made.shape.side}, seed {seed}",
-    ),
+  stacked([
     note(
       "The small colored number in a square is the step that settles it. Later ones are darker."
     ),
@@ -25,13 +59,6 @@ pub fn picture(made: Puzzle, seed: Int) -> Text {
       box,
       square => filled_square(made, square, settled_at[square], box),
     ),
-    gap(24),
-    svg_page.clue_columns(made, entry => "{entry.read(made.solution)}"),
-    gap(24),
-    svg_page.heading("Order of attack", svg_page.text_width),
-    note("No list has more than {made.grade.limit} candidates. □ stands for any digit."),
-    gap(14),
-    step_columns(made),
   ])
 }
 
@@ -52,19 +79,6 @@ fn filled_square(made: Puzzle, square: Square, step_number: Int, box: Int) -> Ht
     """
 }
 
-// The steps run down the left column and then down the right.
-fn step_columns(made: Puzzle) -> Block {
-  blocks = List.filled_by(made.steps.size, at => step_block(at + 1, made.steps[at], made.shape))
-  total_height = blocks.sum(block => block.height)
-  var split = 0, left_height = 0
-  while 2 * left_height + blocks[split].height < total_height {
-    left_height += blocks[split].height
-    split += 1
-  }
-
-  svg_page.side_by_side(svg_page.stacked(blocks[..split]), svg_page.stacked(blocks[split..]))
-}
-
 const indent = 30
 
 // A line has to stay out of the border even if the viewer falls back on a wider font than Arial.
@@ -81,7 +95,7 @@ fn step_block(number: Int, step: Step, shape: Grid) -> Block {
   }
 
   remarks = explain.remarks(step, shape).flat_map(remark => paragraph(remark, faint))
-  svg_page.stacked(
+  stacked(
     [title] + paragraph(explain.reason(step), ink) + [gap(3), chips(step)] + remarks + [gap(12)]
   )
 }

@@ -6,7 +6,7 @@ import ./grades { Grade }
 
 test "the key shows each digit with its step, the answers, and the steps in order" {
   shown = texts_in(picture(ring_puzzle(), 9)).join("|")
-  expect shown.starts_with("Cross-Number Key|Easy, size 3, seed 9|")
+  expect shown.starts_with("Sheet 1 of 1|Cross-Number Key|Easy, size 3, seed 9|")
 
   // Each square has its digit, its step, and then its label if it has one.
   expect shown.contains("|2|2|1|4|3|3|3|2|5|2|6|5|6|2|3|2|6|1|5|Across|")
@@ -38,7 +38,7 @@ test "the widest lines stop short of the next column, and of the border" {
     "The second digit must be 8, because of {down}.",
   )
 
-  for line in drawing.read(svg_page.stacked(paragraph(sentence, ink)).markup.text()).writings {
+  for line in drawing.read(stacked(paragraph(sentence, ink)).markup.text()).writings {
     right = line.at.x + font.width(line.words, line.size)
     expect right < svg_page.text_width - column_width
     expect right <= column_width + 52 - 36  // The margin is 52, of which 36 have to stay blank.

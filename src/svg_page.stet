@@ -1,5 +1,5 @@
 // The parts that the puzzle's picture and the key's have in common. Lengths are in pixels, and a
-// page is as wide as A4.
+// page is the size of A4.
 import markup
 import ./grid { Direction, Entry, Grid, Square }
 import ./puzzle { Puzzle }
@@ -39,10 +39,12 @@ pub fn side_by_side(left: Block, right: Block) -> Block {
   }
 }
 
-// The page grows past A4 if it has to.
-pub fn document(title: Str, blocks: [Block]) -> Text {
-  body = stacked(blocks)
-  height = max(page_height, body.height + 2 * margin)
+// Puts each block on a page of its own, one below another.
+pub fn document(title: Str, pages: [Block]) -> Text {
+  proved require every page in pages { page.height <= text_height }
+
+  body = stacked(pages.map(page => Block { ..page, height: page_height }))
+  height = body.height
   contents: Html = """
     <title>{title}</title>
     <rect width="{page_width}" height="{height}" fill="white"/>
@@ -60,9 +62,11 @@ pub fn document(title: Str, blocks: [Block]) -> Text {
     """
 }
 
+pub const masthead_height = 52
+
 pub fn masthead(title: Str, corner: Str) -> Block {
   Block {
-    height: 52,
+    height: masthead_height,
     markup: """
       <text y="28" font-family="Georgia, serif" font-size="32" font-weight="bold">{title}</text>
       <text x="{text_width}" y="28" text-anchor="end" font-size="14" fill="{accent}">{corner}</text>

@@ -65,10 +65,12 @@ fn columns(page: Drawing, top: Int, bottom: Int) -> List<List<Writing>> {
   )
 }
 
-fn clue_lines(page: Drawing, bottom: Int) -> List<Text> {
-  outline = frame(page)
+fn grid_bottom(page: Drawing) -> Int { frame(page).corner.y + frame(page).height }
+
+fn clue_lines(page: Drawing, top: Int, bottom: Int) -> List<Text> {
   var lines = List<Text>()
-  for column in columns(page, outline.corner.y + outline.height, bottom) {
+  for column in columns(page, top, bottom).filter(column => not column.is_empty()) {
+    expect column.size > 1  // A heading has a clue under it.
     lines += ["", column[0].words]
     var previous = column[0].at.y
     for line in column[1..].chunks_by(writing => writing.at.y) {
@@ -85,6 +87,7 @@ fn clue_lines(page: Drawing, bottom: Int) -> List<Text> {
 fn step_lines(page: Drawing, top: Int) -> List<Text> {
   var lines = List<Text>()
   for column in columns(page, top, page.height) {
+    expect column.is_empty() or page.is_on_disc(column[0].at)
     var steps = List<List<Writing>>()
     for writing in column {
       if page.is_on_disc(writing.at) { steps.push([]) }
@@ -146,7 +149,7 @@ pub fn expect_puzzle_matches_text(made: Puzzle) {
     + head[2..]
     + [""]
     + grid_lines(page)
-    + clue_lines(page, page.height)
+    + clue_lines(page, grid_bottom(page), page.height)
   expect lines.join("\n") + "\n" == text_sheet.puzzle_text(made)
   expect head[1].lower_ascii() == made.grade.name
 
@@ -155,23 +158,39 @@ pub fn expect_puzzle_matches_text(made: Puzzle) {
   expect page.writings.size == head.size + label_count + 2 + 2 * made.clues.size
 }
 
-fn expect_key_matches_text(made: Puzzle, seed: Int) {
-  page = drawing.read(svg_key.picture(made, seed))
-  page.expect_a4_paper()
-  page.expect_legible()
-  heading = page.writings.first_where(writing => writing.words == "Order of attack")
-    else panic("there's no order of attack")
-  promise = page.writing_where(at => at.y > heading.at.y)[0]
-  expect promise.words.starts_with("No list has more than {made.grade.limit} candidates.")
+// Reads the sheets one at a time, as if they'd been printed, and returns them.
+fn expect_key_matches_text(made: Puzzle, seed: Int) -> List<Drawing> {
+  whole = drawing.read(svg_key.picture(made, seed))
+  whole.expect_a4_paper()
+  sheets = whole.sheets()
+  var lines: List<Text> = ["KEY (size {made.shape.side}, {made.grade.name}, seed {seed})", ""]
+  lines += grid_lines(sheets[0])
+  for at, sheet in sheets {
+    sheet.expect_legible()
+    head = sheet.writing_where(_ => true)[..3]
+    expect words_of(head) == [
+      "Sheet {at + 1} of {sheets.size}",
+      "Cross-Number Key",
+      "{made.grade.title}, size {made.shape.side}, seed {seed}",
+    ]
 
-  [grade, size, seed_note] = above_grid(page)[1].lower_ascii().split_text(", ").list()
-    else panic("the corner doesn't say how to make the puzzle again")
-  lines = ["KEY ({size}, {grade}, {seed_note})", ""]
-    + grid_lines(page)
-    + clue_lines(page, heading.at.y)
-    + ["", heading.words]
-    + step_lines(page, promise.at.y)
+    expect sheet.writings.size > head.size
+    top = if at == 0 { grid_bottom(sheet) } else { head[2].at.y }
+    if sheet.writings.first_where(writing => writing.words == "Order of attack") is some(heading) {
+      promise = sheet.writing_where(point => point.y > heading.at.y)[0]
+      expect promise.words.starts_with("No list has more than {made.grade.limit} candidates.")
+      steps = step_lines(sheet, promise.at.y)
+      expect not steps.is_empty()
+      lines += clue_lines(sheet, top, heading.at.y) + ["", heading.words] + steps
+    } else if lines.has("Order of attack") {
+      lines += step_lines(sheet, top)
+    } else {
+      lines += clue_lines(sheet, top, sheet.height)
+    }
+  }
+
   expect lines.join("\n") + "\n" == text_sheet.key_text(made, seed)
+  sheets
 }
 
 test "the pictures have the same grids, clues and steps as the text" {
@@ -180,16 +199,27 @@ test "the pictures have the same grids, clues and steps as the text" {
     each((3, Grade.hard), (4, :medium), (5, :hard), (6, :medium), (7, :easy), (8, :easy))
   made = setter.make(side, grade, 2)
   expect_puzzle_matches_text(made)
-  expect_key_matches_text(made, 2)
+  _ = expect_key_matches_text(made, 2)
 }
 
 test "the same goes for any seed" (seed: Int, grade: Grade) {
   set_time_limit(120s)
   made = setter.make(3, grade, seed)
   expect_puzzle_matches_text(made)
-  expect_key_matches_text(made, seed)
+  _ = expect_key_matches_text(made, seed)
 }
 
 test "the longest seed fits beside the key's title" {
-  expect_key_matches_text(setter.make(3, :medium, Int.min_value()), Int.min_value())
+  _ = expect_key_matches_text(setter.make(3, :medium, Int.min_value()), Int.min_value())
+}
+
+test "a long key runs on over several sheets" {
+  set_time_limit(120s)
+  expect expect_key_matches_text(setter.make(6, :hard, 1), 1).size > 1
+}
+
+test "clues that don't fit under the key's grid go to the second sheet" {
+  set_time_limit(120s)
+  sheets = expect_key_matches_text(setter.make(8, :easy, 9055), 9055)
+  expect sheets.map(sheet => words_of(sheet.writings).has("Down"))[..2] == [false, true]
 }
