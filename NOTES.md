@@ -26,7 +26,8 @@ None.
   list, so the squares like `_2_` count as all 22.
 - For "A triangular number", only the unbroken run of known digits at the start shortens a new list,
   and the step's pattern shows only those. So `1_11` lists all 18 like `1___`, and the other digits
-  then strike candidates out, as any crossing does.
+  then strike candidates out, as any crossing does. A list that was started another way may still be
+  narrowed by that clue, by testing each of its candidates.
 - A grid looks the same upside down, is all in one piece, and has some blocks, up to a third of it.
   Of any two neighboring squares in an entry, at least one is crossed.
 - No two answers in a puzzle are the same, and none has two zeros. The reader never needs to know that.
