@@ -16,6 +16,10 @@ None.
    then its right, and then on to the next sheet.
 8. A picture that can't be saved leaves both files as they were. The run then exits with 1, names that
    file, and prints nothing on standard output.
+9. A puzzle from a file is printed only if it keeps all of these rules.
+10. The reason that's given for refusing a puzzle is true, and is the first that applies. A refusal
+    prints nothing on standard output, and makes or changes no picture.
+11. An unedited puzzle comes back from a file with the same text, grade and steps as its seed gave.
 
 ## Other rules that a user would notice
 - To list a candidate is to write down a number that fits a clue and the digits already in the grid,
@@ -28,24 +32,39 @@ None.
   and the step's pattern shows only those. So `1_11` lists all 18 like `1___`, and the other digits
   then strike candidates out, as any crossing does. A list that was started another way may still be
   narrowed by that clue, by testing each of its candidates.
-- A grid looks the same upside down, is all in one piece, and has some blocks, up to a third of it.
-  Of any two neighboring squares in an entry, at least one is crossed.
-- No two answers in a puzzle are the same, and none has two zeros. The reader never needs to know that.
-- At least one clue mentions another entry, and no two clues relate the same pair of entries.
 - A number counts as a multiple, a factor and a rearrangement of itself. The filling is unique even on
-  that wide reading, and no answer relies on it.
-- Easy puzzles leave out triangular and Fibonacci numbers, digit products, rearrangements, and squares,
-  roots, multiples and factors of other entries. Only hard ones multiply two entries.
-- A prime has at most three digits, or two in an easy puzzle.
+  that wide reading.
 - The key may use a clue backward, to narrow an entry that the clue mentions.
 - The key stops once every square is known, so a clue may go unused and serve as a check. That
   happens in about one puzzle in four.
 - The grid in the puzzle's picture shrinks if a long column of clues needs the room.
 - In the key's picture, no clue or grid is split between sheets or columns, no heading is parted from
   what it heads, and no sheet is empty. Each sheet has a blank border of 36 pixels or more, and gives
-  the grade, size and seed, and its place, as in "Sheet 2 of 3".
+  the grade, the size, the seed or "from a file", and its place, as in "Sheet 2 of 3".
 - The key's clues move to its second sheet, all together, if they don't fit under the grid.
 - `--svg` and `--key-svg` replace existing files. They're refused if they name the same one, or the one
   that standard output or standard error is sent to. If they meet through a link to a file that doesn't
   exist yet, the puzzle is saved before the refusal. A named pipe is refused.
 - The text is printed after the pictures are saved, and they stay if printing fails.
+
+### The maker's tastes, which don't bind a puzzle from a file
+- A grid looks the same upside down, is all in one piece, and has some blocks, up to a third of it.
+  Of any two neighboring squares in an entry, at least one is crossed.
+- No two answers in a puzzle are the same, and none has two zeros. The reader never needs to know that.
+- At least one clue mentions another entry, and no two clues relate the same pair of entries.
+- Easy puzzles leave out triangular and Fibonacci numbers, digit products, rearrangements, and squares,
+  roots, multiples and factors of other entries. Only hard ones multiply two entries.
+- A prime has at most three digits, or two in an easy puzzle.
+- No answer relies on being a multiple, a factor or a rearrangement of itself.
+
+### Reading a file
+- The grid is the first whole square of rows before the clues, so a title may have a line of dots or
+  `#` under it. If there's no such square, the fault is looked for from the first line that's like a grid's.
+- In a grid of boxes, each row keeps its two lines, and a block has `#` on both. The labels may be
+  wrong or missing, but a digit on a square's lower line is refused.
+- An entry that's too long is reported at the line where it starts.
+- Down may come before Across, and a heading with no entries may be left out.
+- Clues are printed in the maker's words, so "4 Across divided by 2" becomes "Half of 4 Across".
+- The first bad line is reported before any entry that lacks a clue.
+- An entry is settled without the crossings if the clues, and the number of digits that each entry has,
+  leave it just one answer, however long that would take a reader to see.
