@@ -145,7 +145,7 @@ pub fn Rule.help(self) -> Help {
 
 pub data Clue { entry: Entry, rule: Rule } where has_distinct_entries(entry, rule)
 
-fn has_distinct_entries(entry: Entry, rule: Rule) -> Bool {
+pub fn has_distinct_entries(entry: Entry, rule: Rule) -> Bool {
   match rule {
     :alone(_) => true
     :linked(_, other) => other != entry
