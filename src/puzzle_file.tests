@@ -1,0 +1,85 @@
+import ./grades { Grade }
+import ./helpers { grid_of, ring_clues, ring_rows }
+import ./setter
+import ./text_sheet
+
+const ring = """
+  ...
+  .#.
+  ...
+
+  Across
+  1. A power of 3
+  3. A multiple of 69
+
+  Down
+  1. A power of 2
+  2. A square
+  """
+
+fn fault_in(text: Str) -> Text {
+  _ = read(text) catch e {
+    return match e {
+      BadLine(bad) => "{bad.number}: {bad.reason}"
+      MissingClue(missing) => missing.entry.name()
+    }
+  }
+
+  "none"
+}
+
+test "a printed puzzle reads back as its grid and clues, with or without its key" {
+  made = setter.make(each(3, 5), each(Grade.all), 3)
+  text = text_sheet.puzzle_text(made) + each("", "\n{text_sheet.key_text(made, 3)}")
+  expect read(text) == Proposal { shape: made.shape, clues: made.clues }
+}
+
+test "titles, notes, blank lines, spaces, capitals, line ends and order don't matter" {
+  text = each(
+    "Key Stage 3\nAcross\n1. A cube\n{ring}",
+    "Round 1\n#########\nKEY\n\n{ring}",
+    "{ring}\n  key: mine\n1. Anything at all\n{ring}",
+    ring.replace("\n", "\n \t\n\n"),
+    ring.replace(" ", "   ").replace(".", " . ").replace("\n", " \n "),
+    ring.upper_ascii(),
+    "\u{feff}{ring.replace("\n", "\r\n")}\r\n",
+    "...\n.#.\n...\nDown\n2. A square\n1. A power of 2\nAcross\n3. A multiple of 69\n1. A power of 3",
+  )
+
+  expect read(text) == Proposal { shape: grid_of(ring_rows), clues: ring_clues() }
+}
+
+test "a direction with no entries needs no heading" {
+  expect read("..#\n###\n###\nAcross\n1. A square").clues.size == 1
+}
+
+test "a bad line is named by its number in the file, blank lines and all" {
+  (from, to, fault) = each(
+    (".#.", ".#", "2: expected a row of 3 squares, each . or #"),
+    ("Across", "Across:", "5: expected Across or Down"),
+    ("3. A", "3 A", "7: expected a label and a clue, as in \"1. A square\""),
+    ("3. A", "c. A", "7: expected a label and a clue, as in \"1. A square\""),
+    ("3. A", "2. A", "7: the grid has no 2 Across"),
+    ("3. A", "1. A", "7: 1 Across already has a clue"),
+    ("A square", "", "11: that isn't one of the wordings for a clue"),
+    ("A square", "A square = 361", "11: that isn't one of the wordings for a clue"),
+    ("A square", "Twice 3 Down", "11: the grid has no 3 Down"),
+  )
+
+  expect fault_in(ring.replace(from, to)) == fault
+}
+
+test "the first entry that lacks a clue is named" {
+  expect fault_in(ring.replace("3. A multiple of 69", "")) == "3 Across"
+  expect fault_in(ring.replace("Down", "KEY")) == "1 Down"
+}
+
+test "a file with no grid is refused" {
+  expect fault_in("") == "1: there's no grid above here"
+  expect fault_in("Round 1\n\nAcross\n1. A square") == "3: there's no grid above here"
+}
+
+test "a grid below the clues doesn't stand in for a damaged one" {
+  expect fault_in("{ring.replace(".#.", ".x.")}\nKEY\n{ring}")
+    == "2: expected a row of 3 squares, each . or #"
+}
