@@ -2,7 +2,7 @@
 import ./clues { Clue, Link, Property, Rule, Small }
 import ./grades { Grade }
 import ./grid { Entry, Filling }
-import ./numbers { Number }
+import ./numbers { Number, span }
 
 // Dull kinds are those that can be said of almost any number. They're a last resort.
 pub table Kind       | dullness: Int | first_grade: Grade {
@@ -72,7 +72,6 @@ fn highest_factor(grade: Grade) -> Number {
 }
 
 fn smalls() -> List<Small> { [2, 3, 4, 5, 6, 7, 8, 9] }
-fn span(low: Number, high: Number) -> List<Number> { List.filled_by(high - low + 1, i => low + i) }
 
 fn alone(properties: [Property]) -> List<Rule> { properties.map(property => Rule.alone(property)) }
 

@@ -87,7 +87,7 @@ pub fn reversed(number: Number) -> Int {
 pub fn have_same_digits(a: Number, b: Number) -> Bool { digit_tally(a) == digit_tally(b) }
 
 // Counts how often each digit appears, in three bits for each.
-fn digit_tally(number: Number) -> Int {
+pub fn digit_tally(number: Number) -> Int {
   var tally = 0, rest: Int = number
   while rest > 0 {
     tally += 1 << (3 * (rest % 10))
@@ -95,6 +95,11 @@ fn digit_tally(number: Number) -> Int {
   }
 
   tally
+}
+
+// Returns the numbers from `low` to `high`, in order.
+pub fn span(low: Number, high: Number) -> List<Number> {
+  List.filled_by(high - low + 1, i => low + i)
 }
 
 // Returns each stem followed by each digit from `low` to `high`.
