@@ -1,6 +1,7 @@
 // Builds grids and fillings from pictures, which have # for a block and a digit in other squares.
 import ./attack
 import ./clues { Clue }
+import ./decoys
 import ./grid { Entry, Filling, Grid }
 import ./puzzle { Puzzle }
 
@@ -40,7 +41,8 @@ pub fn ring_clues() -> List<Clue> {
 
 pub fn ring_puzzle() -> Puzzle {
   moves = attack.explore(ring_clues(), 6).steps.map(step => step.move)
-  Puzzle.checked(grid_of(ring_rows), :easy, ring_clues(), filling_of(ring_rows), moves)
+  found = decoys.find(ring_clues(), filling_of(ring_rows)) else []
+  Puzzle.checked(grid_of(ring_rows), :easy, ring_clues(), filling_of(ring_rows), moves, found)
 }
 
 // Returns the words of each text element in a picture, leaving out those with none.

@@ -78,13 +78,15 @@ pub type Flaw =
   | unsolved
   | gives_answer_away
 
-// Works through the moves as a reader would, and returns the puzzle if they lead to the solution.
+// Works through the moves as a reader would, and returns the puzzle if they lead to the solution,
+// and the decoys show that it needs the crossings.
 pub fn Puzzle.checked(
   take shape: Grid,
   grade: Grade,
   take clues: List<Clue>,
   solution: Filling,
   moves: [Move],
+  found: [Decoy],
 ) -> Puzzle {
   claim if succeeds { result.grade == grade }
 
@@ -109,7 +111,6 @@ pub fn Puzzle.checked(
   if not (worked.steps.first() is some(step) and is_opening(step.move)) { fail Flaw.no_opening }
   if not worked.solves(clues) { fail Flaw.unsolved }
   prove works(solution, clues)
-  found = decoys.find(clues, solution) else fail Flaw.gives_answer_away
   if not vary_every_entry(found, clues, solution) { fail Flaw.gives_answer_away }
 
   Puzzle { shape, grade, clues, solution, steps: worked.steps }

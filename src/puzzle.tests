@@ -3,7 +3,8 @@ import ./helpers { filling_of, grid_of, ring_clues, ring_rows }
 fn moves_for(clues: [Clue]) -> List<Move> { attack.explore(clues, 24).steps.map(step => step.move) }
 
 fn check(clues: [Clue], moves: [Move], rows: [Str] = ring_rows, grade: Grade = :easy) -> Int {
-  Puzzle.checked(grid_of(rows), grade, clues, filling_of(rows), moves).steps.size
+  found = decoys.find(clues, filling_of(rows)) else []
+  Puzzle.checked(grid_of(rows), grade, clues, filling_of(rows), moves, found).steps.size
 }
 
 test "a sound puzzle is accepted" { expect check(ring_clues(), moves_for(ring_clues())) == 6 }

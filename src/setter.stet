@@ -27,7 +27,8 @@ pub fn make(side: Side, grade: Grade, seed: Int) -> Puzzle {
     solution = fill.fill(shape, grade, edit rng)
     clues = choose_clues(shape, solution, grade, edit rng) else continue
     moves = attack.essential_moves(attack.explore(clues, grade.limit), clues, grade.limit)
-    return Puzzle.checked(shape, grade, clues, solution, moves) catch flaw {
+    found = decoys.find(clues, solution) else panic("a sound draft has decoys")
+    return Puzzle.checked(shape, grade, clues, solution, moves, found) catch flaw {
       panic("the setter only proposes puzzles that keep the rules: {flaw.name}")
     }
   }
