@@ -12,12 +12,18 @@ pub type Decoy { answers: [Number; 2 * grid.square_count] = [0; 2 * grid.square_
 
 fn slot(entry: Entry) -> Int { 2 * entry.first + Int(entry.direction) }
 
+pub fn Decoy.of(clues: [Clue], answer: fn(Entry) -> Number) -> Decoy {
+  var decoy = Decoy {}
+  for clue in clues { decoy.answers[slot(clue.entry)] = answer(clue.entry) }
+  decoy
+}
+
 pub fn Decoy.answer(self, entry: Entry) -> Number { @answers[slot(entry)] }
 
 // Looks for decoys that, between them, give every entry another answer than the filling's.
 pub fn find(clues: [Clue], filling: Filling) -> List<Decoy>? {
-  var truth = Decoy {}, found = List<Decoy>(), varied = List<Entry>()
-  for clue in clues { truth.answers[slot(clue.entry)] = clue.entry.read(filling) }
+  truth = Decoy.of(clues, entry => entry.read(filling))
+  var found = List<Decoy>(), varied = List<Entry>()
 
   // Clues that stand alone are the quickest to vary, and their decoys vary other entries too.
   for clue in clues.sorted_by(clue => clue.entries().size) {

@@ -252,7 +252,7 @@ fn numbers_like(pattern: [Digit?]) -> List<Number> {
   pool
 }
 
-fn Worksheet.has_room_for(self, entry: Entry, number: Number) -> Bool {
+pub fn Worksheet.has_room_for(self, entry: Entry, number: Number) -> Bool {
   claim result
     == every place in 0..entry.length { @marks[entry.square(place)][entry.digit(number, place)] }
 
