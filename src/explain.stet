@@ -13,6 +13,11 @@ pub fn grade_note(made: Puzzle) -> Text {
   "{made.grade.title}: you never need to list more than {made.grade.limit} candidates at a time."
 }
 
+// Says where a puzzle came from. One with no seed was read from a file.
+pub fn origin(seed: Int?) -> Text {
+  if seed is some(number) { "seed {number}" } else { "from a file" }
+}
+
 // Says where the step's candidates come from.
 pub fn reason(step: Step) -> Text {
   pattern = blanked(step.pattern)

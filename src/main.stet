@@ -1,24 +1,30 @@
 // The command line. Only this module and saving.stet reach the outside world.
 import cli
 import io
+import system
 import unix { Stderr }
 import ./grades { Grade }
 import ./grid { Side }
+import ./grid_reader { BadLine }
+import ./puzzle { Puzzle }
+import ./puzzle_file { MissingClue }
 import ./saving { Picture }
 import ./setter
 import ./svg_key
 import ./svg_puzzle
 import ./text_sheet
+import ./vetting { Refusal }
 
-// Makes a crossword whose answers are numbers, and prints it.
+// Makes a crossword whose answers are numbers, or checks one from a file, and prints it.
 data Options {
-  size: Side = 5,          // squares along each side
-  grade: Grade = :medium,  // a step lists at most 6, 12 or 24 candidates
-  seed: Int?,              // make the same puzzle again
-  key: Bool,               // also print the answers and an order of attack
-  svg: cli.File?,          // also save the puzzle as a picture
-  key_svg: cli.File?,      // also save the key as a picture
-}
+  size: Side?,         // squares along each side, 5 by default
+  grade: Grade?,       // a step lists at most 6, 12 or 24 candidates, medium by default
+  seed: Int?,          // make the same puzzle again
+  from: cli.File?,     // check this puzzle, at any grade up to --grade or hard
+  key: Bool,           // also print the answers and an order of attack
+  svg: cli.File?,      // also save the puzzle as a picture
+  key_svg: cli.File?,  // also save the key as a picture
+} where from is none or (size is none and seed is none), "--from can't go with --size or --seed"
 
 Options is cli.Cli {
   size as "-n --size", grade as "-g --grade", seed as "-s --seed", key as "-k --key"
@@ -61,6 +67,11 @@ fn refuse_shared_file() -> u8 {
   )
 }
 
+fn would_replace(options: Options, source: Path) -> Bool {
+  (options.svg is some(puzzle) and is_same_place(puzzle.path(), source))
+    or (options.key_svg is some(key) and is_same_place(key.path(), source))
+}
+
 fn run(options: Options) -> u8 {
   // A key isn't even made unless it's asked for, so it can't reach the contestants by accident.
   claim if not options.key { text_sheet.key_text never called }
@@ -68,8 +79,25 @@ fn run(options: Options) -> u8 {
 
   if has_shared_file(options) { return refuse_shared_file() }
 
-  seed = options.seed else fresh_seed()
-  made = setter.make(options.size, options.grade, seed)
+  source = options.from else {
+    seed = options.seed else fresh_seed()
+    return publish(
+      setter.make(options.size else 5, options.grade else :medium, seed),
+      seed,
+      options,
+    )
+  }
+
+  if would_replace(options, source.path()) {
+    return cli.report(cli.invalid("crossnumber", "a picture can't be saved over the --from file"))
+  }
+
+  // A title may be in any encoding, since it's ignored.
+  proposal = puzzle_file.read(io.read(source.path()).utf8_lossy())
+  publish(vetting.vet(proposal.shape, proposal.clues, options.grade else :hard), none, options)
+}
+
+fn publish(made: Puzzle, seed: Int?, options: Options) -> u8 {
   var pictures = List<Picture>()
   if options.svg is some(file) {
     pictures.push(Picture { path: file.path(), svg: svg_puzzle.picture(made) })
@@ -92,7 +120,18 @@ fn run(options: Options) -> u8 {
   0
 }
 
+fn refuse(code: u8, reason: Str) -> u8 {
+  io.report(code, "crossnumber: {system.unquoted_line(reason)}")
+}
+
 fn main() -> u8 {
   options = cli.read<Options>("crossnumber") catch e { return cli.report(e) }
-  run(options) catch e { io.report(1, "crossnumber: {e}") }
+  run(options) catch e {
+    match e {
+      io.Error(error) => io.report(1, "crossnumber: {error}")
+      BadLine(bad) => refuse(2, "line {bad.number}: {bad.reason}")
+      MissingClue(missing) => refuse(2, "{missing.entry.name()} has no clue")
+      Refusal(refusal) => refuse(3, refusal.reason())
+    }
+  }
 }

@@ -318,3 +318,237 @@ test "an easy seed keeps its puzzle, and its pictures replace an older pair" wit
       """
   })
 }
+
+// This is what size 4, easy, seed 7 prints.
+const round_one = """
+  CROSS-NUMBER
+
+  Put one digit in each white square, so that every clue is true.
+  No entry begins with zero, and only one filling works.
+  Easy: you never need to list more than 6 candidates at a time.
+
+  +-----+-----+-----+-----+
+  |1    |     |2    |#####|
+  |     |     |     |#####|
+  +-----+-----+-----+-----+
+  |     |#####|3    |4    |
+  |     |#####|     |     |
+  +-----+-----+-----+-----+
+  |5    |6    |#####|     |
+  |     |     |#####|     |
+  +-----+-----+-----+-----+
+  |#####|7    |     |     |
+  |#####|     |     |     |
+  +-----+-----+-----+-----+
+
+  Across
+    1. Its digits add up to 7
+    3. A prime
+    5. A square
+    7. Seven times 6 Down
+
+  Down
+    1. A power of 3
+    2. 5 Across plus 19
+    4. Six times 3 Across
+    6. A cube
+
+  """
+
+const round_one_key = """
+  KEY (size 4, easy, seed 7)
+
+  +-----+-----+-----+-----+
+  |1    |     |2    |#####|
+  |  2  |  0  |  5  |#####|
+  +-----+-----+-----+-----+
+  |     |#####|3    |4    |
+  |  4  |#####|  5  |  3  |
+  +-----+-----+-----+-----+
+  |5    |6    |#####|     |
+  |  3  |  6  |#####|  1  |
+  +-----+-----+-----+-----+
+  |#####|7    |     |     |
+  |#####|  4  |  4  |  8  |
+  +-----+-----+-----+-----+
+
+  Across
+    1. Its digits add up to 7 = 205
+    3. A prime = 53
+    5. A square = 36
+    7. Seven times 6 Down = 448
+
+  Down
+    1. A power of 3 = 243
+    2. 5 Across plus 19 = 55
+    4. Six times 3 Across = 318
+    6. A cube = 64
+
+  Order of attack
+    1. 1 Down: A power of 3.
+       Candidates: 243 729
+    2. 5 Across: A square.
+       Candidates: 16 25 36 49 64 81
+       The first digit must be 3 or 9, because of 1 Down.
+       Answer: 36
+    3. 2 Down: 5 Across plus 19.
+       Candidates: 55
+       Answer: 55
+    4. 6 Down: A cube, like 6_.
+       Candidates: 64
+       Answer: 64
+    5. 7 Across: Seven times 6 Down, like 4__.
+       Candidates: 448
+       Answer: 448
+    6. 1 Down: Go back to its list.
+       Candidates: 243 729
+       The last digit must be 3, because of 5 Across.
+       Answer: 243
+    7. 1 Across: Its digits add up to 7, like 2_5.
+       Candidates: 205
+       Answer: 205
+    8. 3 Across: A prime, like 5_.
+       Candidates: 53 59
+    9. 4 Down: Six times 3 Across, like __8.
+       Candidates: 318
+       Answer: 318
+
+  """
+
+test "a printed puzzle and its key come back from a file" with scenarios {
+  printed = "{round_one}\n{round_one_key}"
+  with_tool(() => {
+    expect run_command("-n 4 -g easy -s 7 -k") == CommandResult { stdout: printed }
+    write_file("round1.txt", printed)
+    expect run_command("--from round1.txt -k")
+      == CommandResult { stdout: printed.replace("seed 7", "from a file") }
+  })
+}
+
+test "a puzzle that's typed afresh is printed and drawn like a made one" with scenarios {
+  with_tool(() => {
+    write_file(
+      "round1.txt",
+      "Warm-up\r\n\r\n...\r\n.#.\r\n.##\r\n\r\nACROSS\r\n1.  2 down plus 100\r\n\r\n"
+        + "down\r\n2. a fibonacci number\r\n1. A cube\r\n",
+    )
+
+    outcome = run_command("--from round1.txt --svg puzzle.svg --key-svg key.svg")
+    expect outcome.exit_code == 0 and outcome.stderr == ""
+    expect read_file("puzzle.svg")?.contains("2 Down plus 100") == true
+    expect read_file("key.svg")?.contains("Easy, size 3, from a file") == true
+    expect outcome.stdout == """
+      CROSS-NUMBER
+
+      Put one digit in each white square, so that every clue is true.
+      No entry begins with zero, and only one filling works.
+      Easy: you never need to list more than 6 candidates at a time.
+
+      +-----+-----+-----+
+      |1    |     |2    |
+      |     |     |     |
+      +-----+-----+-----+
+      |     |#####|     |
+      |     |#####|     |
+      +-----+-----+-----+
+      |     |#####|#####|
+      |     |#####|#####|
+      +-----+-----+-----+
+
+      Across
+        1. 2 Down plus 100
+
+      Down
+        1. A cube
+        2. A Fibonacci number
+
+      """
+  })
+}
+
+test "an edited puzzle gets the grade that it now needs" with scenarios {
+  edited = round_one.replace("A square", "A triangular number")
+  regraded = edited.replace("Easy", "Medium").replace("than 6", "than 12")
+  with_tool(() => {
+    write_file("round1.txt", concat(["Caf", [0xe9], "\n", edited]))
+    expect run_command("--from round1.txt") == CommandResult { stdout: regraded }
+  })
+}
+
+// Asks for every output, and expects none.
+fn expect_refusal(text: Str, options: Str, exit_code: Int, reason: Str) {
+  write_file("round1.txt", text)
+  write_file("puzzle.svg", "old puzzle\n")
+  before = all_files()
+  outcome = run_command("--from round1.txt -k --svg puzzle.svg --key-svg key.svg {options}".trim())
+  expect outcome.exit_code == exit_code and outcome.stdout == "" and all_files() == before
+  expect outcome.stderr.lines()[0] == "crossnumber: {reason}"
+}
+
+test "a puzzle that breaks a rule exits with 3, and leaves no trace" with scenarios {
+  (text, options, reason) = each(
+    (
+      round_one
+        .replace("A prime", "A multiple of 10")
+        .replace("Six times 3 Across", "Its digits add up to 9"),
+      "",
+      "no filling works",
+    ),
+    (
+      round_one.replace("Its digits add up to 7", "A multiple of 25"),
+      "",
+      "more than one filling works: 1 Across can be 225 or 275",
+    ),
+    (round_one.replace("A cube", "A power of 8"), "", "the clues give away 7 Across"),
+    (
+      round_one.replace("A square", "A triangular number"),
+      "-g easy",
+      "lists of 6 can't finish it: 1 Across, 3 Across, 5 Across, 1 Down, 2 Down, 4 Down",
+    ),
+  )
+
+  with_tool(() => expect_refusal(text, options, 3, reason))
+}
+
+test "a file that isn't a puzzle exits with 2, and names the line or the entry" with scenarios {
+  (text, reason) = each(
+    (
+      round_one.replace("Seven times 6 Down", "6 Down written backward"),
+      "line 25: 7 Across and 6 Down need to be of equal length",
+    ),
+    (round_one.replace("  6. A cube\n", ""), "6 Down has no clue"),
+  )
+
+  with_tool(() => expect_refusal(text, "", 2, reason))
+}
+
+test "a file can't go with a size or a seed, even the default size" with scenarios {
+  options = each("-n 5", "--size 4", "-s 7")
+  reason = "--from can't go with --size or --seed (see --help)"
+  with_tool(() => expect_refusal(round_one, options, 2, reason))
+}
+
+test "no picture is saved over the file, under any name" with scenarios {
+  (source, picture) = each(
+    ("round1.txt", "round1.txt"),
+    ("round1.txt", "./round1.txt"),
+    ("round1.txt", "link"),
+    ("link", "round1.txt"),
+  )
+
+  with_tool(() => {
+    write_file("round1.txt", round_one)
+    main_host().run_function(() => file_details.make_symlink("round1.txt", "link"))
+    outcome = run_command("--from {source} {each("--svg", "--key-svg")} {picture}")
+    expect outcome.exit_code == 2 and outcome.stdout == "" and read_file("round1.txt") == round_one
+  })
+}
+
+test "a file that can't be read, or a picture that can't be saved, exits with 1" with scenarios {
+  with_tool(() => {
+    write_file("rounds/1.txt", round_one)
+    expect_nothing_saved("--from missing.txt --svg puzzle.svg", "missing.txt")
+    expect_nothing_saved("--from rounds --svg puzzle.svg", "rounds")
+    expect_nothing_saved("--from rounds/1.txt --svg puzzle.svg --key-svg no/key.svg", "no/key.svg")
+  })
+}

@@ -12,7 +12,7 @@ import ./worksheet { Step }
 const key_title = "Cross-Number Key"
 const room = svg_page.text_height - svg_page.masthead_height
 
-pub fn picture(made: Puzzle, seed: Int) -> Text {
+pub fn picture(made: Puzzle, seed: Int?) -> Text {
   clues = stacked([gap(24), svg_page.clue_columns(made, entry => "{entry.read(made.solution)}")])
   heading = stacked([
     gap(24),
@@ -23,7 +23,7 @@ pub fn picture(made: Puzzle, seed: Int) -> Text {
 
   steps = List.filled_by(made.steps.size, at => step_block(at + 1, made.steps[at], made.shape))
   laid = sheets.lay_out([filled_grid(made), clues], heading, steps, room)
-  corner = "{made.grade.title}, size {made.shape.side}, seed {seed}"
+  corner = "{made.grade.title}, size {made.shape.side}, {explain.origin(seed)}"
   svg_page.document(
     key_title,
     List.filled_by(laid.size, at => page(laid[at], corner, "Sheet {at + 1} of {laid.size}")),

@@ -12,8 +12,9 @@ pub fn puzzle_text(made: Puzzle) -> Text {
   lines.join("\n") + "\n"
 }
 
-pub fn key_text(made: Puzzle, seed: Int) -> Text {
-  var lines: List<Text> = ["KEY (size {made.shape.side}, {made.grade.name}, seed {seed})", ""]
+pub fn key_text(made: Puzzle, seed: Int?) -> Text {
+  title = "KEY (size {made.shape.side}, {made.grade.name}, {explain.origin(seed)})"
+  var lines: List<Text> = [title, ""]
   lines += grid_lines(made.shape, square => "{made.solution[square]}")
   lines += clue_lines(made, entry => " = {entry.read(made.solution)}")
   lines += ["", "Order of attack"]
