@@ -10,7 +10,7 @@ import ./search
 import ./ties { Budget, Lists, OutOfBudget, Tie }
 
 // How many numbers the searches may look at, in all. README.md gives this too.
-const search_limit = 500_000_000
+const search_limit = 1_000_000_000
 
 pub type Refusal =
   | no_filling
