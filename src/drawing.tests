@@ -8,6 +8,8 @@ pub data Point { x: Int, y: Int }
 // `layer` is a shape's place in the order of painting.
 pub data Rect { corner: Point, width: Int, height: Int, fill: Text, is_ruled: Bool, layer: Int }
 
+pub data Disc { center: Point, radius: Int }
+
 pub data Writing {
   at: Point,
   anchor: Text,
@@ -24,7 +26,7 @@ pub data Drawing {
   style: Text = "",
   rects: List<Rect> = [],
   writings: List<Writing> = [],
-  discs: List<Point> = [],
+  discs: List<Disc> = [],
   strokes: List<(Point, Point)> = [],
 }
 
@@ -110,7 +112,10 @@ fn Drawing.add(edit self, tag: html.Tag, element: Open, layer: Int) {
       fill: element.fill,
       layer,
     })
-    "circle" => @discs.push(at.moved(number(tag, "cx"), number(tag, "cy")))
+    "circle" => @discs.push(Disc {
+      center: at.moved(number(tag, "cx"), number(tag, "cy")),
+      radius: number(tag, "r"),
+    })
     "path" => {
       [x, y, end_x, end_y] = whole_numbers(
         (tag.get("d") else "").trim_prefix("M").replace("L", " ")
@@ -128,8 +133,17 @@ pub fn Drawing.writing_where(self, is_wanted: fn(Point) -> Bool) -> List<Writing
     .sorted_by(writing => (writing.at.y, writing.at.x))
 }
 
-pub fn Drawing.is_on_disc(self, point: Point) -> Bool {
-  @discs.any(center => (center.x - point.x).abs() + (center.y - point.y).abs() < 10)
+fn Drawing.disc_at(self, point: Point) -> Disc? {
+  @discs.first_where(disc => (disc.center.x - point.x).abs() + (disc.center.y - point.y).abs() < 10)
+}
+
+pub fn Drawing.is_on_disc(self, point: Point) -> Bool { @disc_at(point) is not none }
+
+// White figures would vanish wherever they ran off their disc.
+pub fn Drawing.expect_within_disc(self, writing: Writing) {
+  disc = @disc_at(writing.at) else panic("it's on no disc")
+  patch = writing.patch()
+  expect disc.center.x - disc.radius < patch.left and patch.right < disc.center.x + disc.radius
 }
 
 const border = 36
@@ -190,8 +204,9 @@ pub fn Drawing.sheets(self) -> List<Drawing> {
     sheets[at].writings.push(Writing { ..writing, at: writing.at.on_sheet() })
   }
 
-  for center in @discs {
-    sheets[@sheet_of(center.moved(-11, -11), center.moved(11, 11))].discs.push(center.on_sheet())
+  for Disc { center, radius } in @discs {
+    at = @sheet_of(center.moved(-radius, -radius), center.moved(radius, radius))
+    sheets[at].discs.push(Disc { center: center.on_sheet(), radius })
   }
 
   for (from, to) in @strokes {

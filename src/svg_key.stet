@@ -74,8 +74,11 @@ fn settling_steps(made: Puzzle) -> Map<Square, Int> {
 
 fn filled_square(made: Puzzle, square: Square, step_number: Int, box: Int) -> Html {
   shade = 0.06 + 0.5 * F64(step_number) / F64(made.steps.size)
+
+  // Three figures reach under the square's digit, so they go lower.
+  step_y = box - if step_number < 100 { 5 } else { 3 }
   """
-    <rect width="{box}" height="{box}" fill="#f2b544" fill-opacity="{shade.to_fixed(2)}"/><text x="{box / 2}" y="{box * 69 / 100}" text-anchor="middle" font-size="{box / 2}">{made.solution[square]}</text><text x="{box - 4}" y="{box - 5}" text-anchor="end" font-size="11" font-weight="bold" fill="{accent}">{step_number}</text>
+    <rect width="{box}" height="{box}" fill="#f2b544" fill-opacity="{shade.to_fixed(2)}"/><text x="{box / 2}" y="{box * 69 / 100}" text-anchor="middle" font-size="{box / 2}">{made.solution[square]}</text><text x="{box - 4}" y="{step_y}" text-anchor="end" font-size="11" font-weight="bold" fill="{accent}">{step_number}</text>
     """
 }
 
@@ -85,10 +88,11 @@ const indent = 30
 const characters_per_line = 46.0
 
 fn step_block(number: Int, step: Step, shape: Grid) -> Block {
+  radius = if number < 100 { 11 } else { 15 }
   title = Block {
     height: 20,
     markup: """
-      <circle cx="11" cy="10" r="11" fill="{accent}"/>
+      <circle cx="11" cy="10" r="{radius}" fill="{accent}"/>
       <text x="11" y="14" text-anchor="middle" font-size="12" font-weight="bold" fill="white">{number}</text>
       <text x="{indent}" y="15" font-size="14" font-weight="bold">{step.move.entry.name()}</text>
       """,

@@ -3,10 +3,12 @@
 import ./drawing { Drawing, Point, Rect, Writing }
 import ./grades { Grade }
 import ./puzzle { Puzzle }
+import ./puzzle_file
 import ./setter
 import ./svg_key
 import ./svg_puzzle
 import ./text_sheet
+import ./vetting
 
 fn words_of(writings: [Writing]) -> List<Text> { writings.map(writing => writing.words) }
 
@@ -94,7 +96,10 @@ fn step_lines(page: Drawing, top: Int) -> List<Text> {
       steps[steps.size - 1].push(writing)
     }
 
-    for step in steps { lines += one_step(page, step) }
+    for step in steps {
+      page.expect_within_disc(step[0])
+      lines += one_step(page, step)
+    }
   }
 
   lines
@@ -159,11 +164,12 @@ pub fn expect_puzzle_matches_text(made: Puzzle) {
 }
 
 // Reads the sheets one at a time, as if they'd been printed, and returns them.
-fn expect_key_matches_text(made: Puzzle, seed: Int) -> List<Drawing> {
+fn expect_key_matches_text(made: Puzzle, seed: Int?) -> List<Drawing> {
+  origin = if seed is some(number) { "seed {number}" } else { "from a file" }
   whole = drawing.read(svg_key.picture(made, seed))
   whole.expect_a4_paper()
   sheets = whole.sheets()
-  var lines: List<Text> = ["KEY (size {made.shape.side}, {made.grade.name}, seed {seed})", ""]
+  var lines: List<Text> = ["KEY (size {made.shape.side}, {made.grade.name}, {origin})", ""]
   lines += grid_lines(sheets[0])
   for at, sheet in sheets {
     sheet.expect_legible()
@@ -171,7 +177,7 @@ fn expect_key_matches_text(made: Puzzle, seed: Int) -> List<Drawing> {
     expect words_of(head) == [
       "Sheet {at + 1} of {sheets.size}",
       "Cross-Number Key",
-      "{made.grade.title}, size {made.shape.side}, seed {seed}",
+      "{made.grade.title}, size {made.shape.side}, {origin}",
     ]
 
     expect sheet.writings.size > head.size
@@ -222,4 +228,15 @@ test "clues that don't fit under the key's grid go to the second sheet" {
   set_time_limit(120s)
   sheets = expect_key_matches_text(setter.make(8, :easy, 9055), 9055)
   expect sheets.map(sheet => words_of(sheet.writings).has("Down"))[..2] == [false, true]
+}
+
+const crowded: [u8] = embed "../test/crowded.txt"
+
+test "a file with more clues and steps than the setter gives still fits on its sheets" {
+  set_time_limit(120s)
+  proposal = puzzle_file.read(crowded.utf8_lossy())
+  made = vetting.vet(proposal.shape, proposal.clues, :hard)
+  expect made.clues.count(clue => clue.entry.direction is :across) == 22 and made.steps.size > 100
+  expect_puzzle_matches_text(made)
+  _ = expect_key_matches_text(made, none)
 }
