@@ -9,11 +9,11 @@ import ./svg_key
 import ./text_sheet
 import ./transcript
 
-type Cell = (Int, Int)
-type Question { name: Text, cells: List<Cell>, wording: Text, mentions: List<Text> }
-type Answers = Map<Text, Int>
+pub type Cell = (Int, Int)
+pub data Question { name: Text, cells: List<Cell>, wording: Text, mentions: List<Text> }
+pub type Answers = Map<Text, Int>
 
-fn read_questions(page: Str) -> List<Question> {
+pub fn read_questions(page: Str) -> List<Question> {
   rows = page.lines().filter(line => line.starts_with("|"))
   var starts = Map<Text, Cell>(), whites = Set<Cell>()
   for row in 0..rows.size / 2 {
@@ -131,7 +131,7 @@ fn Question.digit_at(self, number: Int, cell: Cell) -> Int? {
 }
 
 // The answers that an entry could still have.
-type Lists = Map<Text, List<Int>>
+pub type Lists = Map<Text, List<Int>>
 
 // Crosses out the numbers that no number in a crossing entry's list agrees with.
 fn crossed(question: Question, numbers: [Int], questions: [Question], lists: Lists) -> List<Int> {
@@ -165,8 +165,9 @@ fn supported(clue: Question, name: Str, lists: Lists) -> List<Int> {
   found.keys().sorted()
 }
 
-// Finds every filling, by crossing out what it can and then trying each answer to some entry.
-fn fillings(questions: [Question], take lists: Lists) -> List<Answers> {
+// Finds two fillings at most, by crossing out what it can and then trying each answer to some
+// entry.
+pub fn fillings(questions: [Question], take lists: Lists) -> List<Answers> {
   var size_before = -1
   while lists.values().sum(list => list.size) != size_before {
     size_before = lists.values().sum(list => list.size)
@@ -185,11 +186,15 @@ fn fillings(questions: [Question], take lists: Lists) -> List<Answers> {
   name = open.min_by(name => lists[name].size)
     else return [Map.of(questions, question => (question.name, lists[question.name][0]))]
 
-  lists[name].flat_map(guess => {
+  var found = List<Answers>()
+  for guess in lists[name] {
     var guessed = copy lists
     guessed[name] = [guess]
-    fillings(questions, guessed)
-  })
+    found += fillings(questions, guessed)
+    if found.size >= 2 { return copy found[..2] }
+  }
+
+  found
 }
 
 fn key_answers(key: Str, questions: [Question]) -> Answers {
@@ -424,28 +429,40 @@ fn is_too_hard_for_easy(question: Question) -> Bool {
   words.any(word => question.wording.contains(word))
 }
 
+pub fn first_lists(questions: [Question]) -> Lists {
+  Map.of(
+    questions,
+    question => (
+      question.name,
+      if question.mentions.is_empty() { question.allowed([]) } else { question.everything() },
+    ),
+  )
+}
+
 fn sit_the_contest(side: Int, grade: Grade, seed: Int) {
   made = setter.make(side, grade, seed)
+  (questions, answers) = solve_and_follow_key(made, side, grade, seed)
+  expect_nothing_given_away(made, questions, answers)
+  expect_house_style(questions, answers, grade)
+}
+
+pub fn solve_and_follow_key(
+  made: Puzzle,
+  side: Int,
+  grade: Grade,
+  seed: Int?,
+) -> (List<Question>, Answers) {
   sheet = text_sheet.puzzle_text(made)
   questions = read_questions(sheet)
   key = text_sheet.key_text(made, seed)
   answers = key_answers(key, questions)
-
-  var lists = Map<Text, List<Int>>()
+  lists = first_lists(questions)
   for question in questions {
     expect question.is_true_of(answers)
-    lists[question.name] = if question.mentions.is_empty() {
-      question.allowed([])
-    } else {
-      question.everything()
-    }
-
     expect lists[question.name].size > 1
   }
 
   expect fillings(questions, lists) == [answers]
-  expect_nothing_given_away(made, questions, answers)
-  expect_house_style(questions, answers, grade)
   limit = match grade {
     :easy => 6
     :medium => 12
@@ -465,6 +482,8 @@ fn sit_the_contest(side: Int, grade: Grade, seed: Int) {
   for (row, column), penciled in paper.grid {
     expect transcript.thirds(page, boxes[row][column])[2] == "{penciled.step}"
   }
+
+  (questions, answers)
 }
 
 test "a contestant finds just the key's filling of a small puzzle, and can follow the key" {
