@@ -99,6 +99,8 @@ pub fn digit_tally(number: Number) -> Int {
 
 // Returns the numbers from `low` to `high`, in order.
 pub fn span(low: Number, high: Number) -> List<Number> {
+  claim every number: Number { result.has(number) == (low <= number <= high) }
+
   List.filled_by(high - low + 1, i => low + i)
 }
 

@@ -1,15 +1,41 @@
 // The clues and the crossings, as ties between the answers to entries, and which numbers each tie
 // leaves possible. Unlike a reader's worksheet, this takes on lists of any length.
 import ./clues { Clue, Link }
-import ./grid { Entry }
+import ./decoys { Decoy }
+import ./grid { Entry, Filling }
 import ./numbers { Number }
 
 // The numbers that each entry could still have.
 pub type Lists = Map<Entry, List<Number>>
 
+// An answer for each entry, which only claims use. A filling's agree where they cross.
+pub type Answers = filled(Filling) | apart(Decoy)
+
+pub spec fn Answers.to(self, entry: Entry) -> Number {
+  match self {
+    :filled(filling) => entry.read(filling)
+    :apart(decoy) => decoy.answer(entry)
+  }
+}
+
+// Each listed entry's answer is in its list, and has the right number of digits.
+pub spec fn Answers.are_in(self, lists: Lists) -> Bool {
+  every entry, list in lists {
+    list.has(@to(entry)) and entry.lowest() <= @to(entry) <= entry.highest()
+  }
+}
+
+pub spec fn Answers.keep(self, tie: Tie) -> Bool {
+  match tie {
+    :clue(clue) => clue.holds(entry => @to(entry))
+    :crossing(one, other) => one.digit(@to(one.entry)) == other.digit(@to(other.entry))
+  }
+}
+
 // One of an entry's squares.
 pub data Spot { entry: Entry, place: Int } where 0 <= place < entry.length
 
+fn Spot.square(self) -> Int { @entry.square(@place) }
 fn Spot.digit(self, number: Number) -> Int { @entry.digit(number, @place) }
 
 pub type Tie = clue(Clue) | crossing(Spot, Spot)
@@ -22,17 +48,19 @@ pub fn Tie.entries(self) -> List<Entry> {
 }
 
 pub fn crossings(entries: [Entry]) -> List<Tie> {
-  var spots = List<Spot>(), found = List<Tie>()
-  for entry in entries {
-    for place in 0..entry.length {
-      spot = Spot { entry, place }
-      for other in spots {
-        if other.entry.square(other.place) == entry.square(place) {
-          found.push(:crossing(other, spot))
-        }
-      }
+  claim every filling: Filling {
+    every tie in result { Answers.filled(filling).keep(tie) }
+  }
 
-      spots.push(spot)
+  spots = entries.flat_map(entry => List.filled_by(entry.length, place => Spot { entry, place }))
+  var found = List<Tie>()
+  for at, spot in spots {
+    invariant every tie in found {
+      tie is :crossing(one, other) and one.square() == other.square()
+    }
+
+    if spots[..at].first_where(other => other.square() == spot.square()) is some(other) {
+      found.push(:crossing(other, spot))
     }
   }
 
@@ -54,6 +82,11 @@ pub fn Budget.spend(edit self, count: Int) {
 pub fn Tie.sift(self, entry: Entry, lists: Lists, edit budget: Budget) -> List<Number> {
   require @entries().has(entry)
 
+  // It never strikes out a number that could be the answer.
+  claim every answers: Answers {
+    if succeeds and answers.are_in(lists) and answers.keep(self) { result.has(answers.to(entry)) }
+  }
+
   budget.spend(@entries().sum(tied => lists[tied].size))
   match self {
     :clue(clue) => sift_by_clue(clue, entry, lists, edit budget)
@@ -70,6 +103,13 @@ pub fn Tie.sift(self, entry: Entry, lists: Lists, edit budget: Budget) -> List<N
 }
 
 fn sift_by_clue(clue: Clue, entry: Entry, lists: Lists, edit budget: Budget) -> List<Number> {
+  require clue.entries().has(entry)
+  claim every answers: Answers {
+    if succeeds and answers.are_in(lists) and answers.keep(:clue(clue)) {
+      result.has(answers.to(entry))
+    }
+  }
+
   own = clue.entry
   match clue.rule {
     :alone(property) => lists[own].filter(number => property.holds(number))
@@ -102,6 +142,12 @@ fn matching(
   partners: [Number],
   partner_key: fn(Number) -> Int,
 ) -> List<Number> {
+  claim every number in pool {
+    every partner in partners {
+      if key(number) == partner_key(partner) { result.has(number) }
+    }
+  }
+
   var keys = Set<Int>()
   for partner in partners { keys.add(partner_key(partner)) }
   pool.filter(number => keys.has(key(number)))
@@ -141,7 +187,26 @@ fn sift_multiple(
   lists: Lists,
   edit budget: Budget,
 ) -> List<Number> {
+  require entry == multiple or entry == factor
+  claim every answers: Answers {
+    if succeeds
+        and answers.are_in(lists)
+        and numbers.is_multiple(answers.to(multiple), answers.to(factor)) {
+      result.has(answers.to(entry))
+    }
+  }
+
   quotients = numbers.span(1, multiple.highest() / factor.lowest())
+  prove every answers: Answers {
+    if answers.are_in(lists)
+        and lists.has(multiple)
+        and lists.has(factor)
+        and numbers.is_multiple(answers.to(multiple), answers.to(factor)) {
+      quotients.has(answers.to(multiple) / answers.to(factor))
+        and answers.to(multiple) == answers.to(factor) * (answers.to(multiple) / answers.to(factor))
+    }
+  }
+
   budget.spend(quotients.size)
   if entry == multiple {
     Join.product.wholes(lists[multiple], lists[factor], quotients, edit budget)
@@ -171,6 +236,15 @@ fn Join.sift(
   lists: Lists,
   edit budget: Budget,
 ) -> List<Number> {
+  require entry == whole or entry == left or entry == right
+  claim every answers: Answers {
+    if succeeds
+        and answers.are_in(lists)
+        and answers.to(whole) == @whole(answers.to(left), answers.to(right)) {
+      result.has(answers.to(entry))
+    }
+  }
+
   if entry == whole {
     return @wholes(lists[whole], lists[left], lists[right], edit budget)
   }
@@ -186,6 +260,16 @@ fn Join.wholes(
   rights: [Number],
   edit budget: Budget,
 ) -> List<Number> {
+  claim every left in lefts {
+    every right in rights {
+      every whole in pool {
+        if succeeds and left > 0 and right > 0 and whole == @whole(left, right) {
+          result.has(whole)
+        }
+      }
+    }
+  }
+
   (few, many) = if lefts.size <= rights.size { (lefts, rights) } else { (rights, lefts) }
   with_third(pool, few, many, edit budget, (whole, part) => @other_part(whole, part))
 }
@@ -197,6 +281,14 @@ fn Join.parts(
   wholes: [Number],
   edit budget: Budget,
 ) -> List<Number> {
+  claim every part in pool {
+    every other in others {
+      every whole in wholes {
+        if succeeds and part > 0 and whole == @whole(part, other) { result.has(part) }
+      }
+    }
+  }
+
   if others.size <= wholes.size {
     with_third(pool, others, wholes, edit budget, (part, other) => @whole(part, other))
   } else {
@@ -212,6 +304,14 @@ fn with_third(
   edit budget: Budget,
   third: fn(Number, Number) -> Int,
 ) -> List<Number> {
+  claim every number in pool {
+    every partner in partners {
+      every known in thirds {
+        if succeeds and third(number, partner) == known { result.has(number) }
+      }
+    }
+  }
+
   wanted = Set.of(thirds.map(number => Int(number)))
   var kept = List<Number>()
   for number in pool {
