@@ -64,12 +64,42 @@ pub fn Attack.solves(self, clues: [Clue]) -> Bool {
 // A move, and where it would lead. That's only worked out again when something near it has changed.
 type Prospect { move: Move, step: Step? = none, is_stale: Bool = true }
 
+pub spec fn satisfies(filling: Filling, clues: [Clue]) -> Bool {
+  every clue in clues {
+    clue.is_true_of(filling) and every entry in clue.entries() { filling[entry.first] != 0 }
+  }
+}
+
+spec fn keep(prospects: [Prospect], filling: Filling) -> Bool {
+  every prospect in prospects {
+    prospect.move.is_valid_for(filling)
+      and if prospect.step is some(step) {
+        step.kept.has(step.move.entry.read(filling))
+      } else {
+        true
+      }
+  }
+}
+
 // Takes the step that leaves the shortest list, again and again, until no step gets any further.
 pub fn explore(clues: [Clue], limit: Size) -> Attack {
+  // No filling that satisfies the clues is lost on the way.
+  claim every filling: Filling {
+    if satisfies(filling, clues) { result.sheet.allows(filling) }
+  }
+
   var prospects = all_moves(clues).map(move => Prospect { move })
   var steps = List<Step>(), sheet = blank_sheet(clues)
   loop {
+    invariant every filling: Filling {
+      if satisfies(filling, clues) { sheet.allows(filling) and keep(prospects, filling) }
+    }
+
     for edit prospect in prospects {
+      invariant every filling: Filling {
+        if satisfies(filling, clues) { keep(prospects, filling) }
+      }
+
       if not prospect.is_stale { continue }
       prospect.step = useful_step(sheet, prospect.move, limit)
       prospect.is_stale = false
@@ -80,6 +110,10 @@ pub fn explore(clues: [Clue], limit: Size) -> Attack {
     sheet.record(step)
     steps.push(step)
     for edit prospect in prospects {
+      invariant every filling: Filling {
+        if satisfies(filling, clues) { keep(prospects, filling) }
+      }
+
       if depends_on(prospect.move, step.move.entry) { prospect.is_stale = true }
     }
   }
@@ -89,6 +123,12 @@ pub fn explore(clues: [Clue], limit: Size) -> Attack {
 
 // Moves with no clue come first, so that a clue is only called on where it helps.
 fn all_moves(clues: [Clue]) -> List<Move> {
+  claim every filling: Filling {
+    if satisfies(filling, clues) {
+      every move in result { move.is_valid_for(filling) }
+    }
+  }
+
   clues.map(clue => Move { entry: clue.entry, clue: none })
     + clues.flat_map(clue => clue.entries().map(entry => Move { entry, clue }))
 }

@@ -45,11 +45,11 @@ pub type Puzzle {
   claim every entry in @shape.entries { reasoning.fills(@steps, entry, @solution) }
 
 // Every clue is true, and no entry begins with zero.
-spec fn works(filling: Filling, clues: [Clue]) -> Bool {
+pub spec fn works(filling: Filling, clues: [Clue]) -> Bool {
   every clue in clues { clue.is_true_of(filling) and filling[clue.entry.first] != 0 }
 }
 
-spec fn needs_crossings(clues: [Clue], solution: Filling) -> Bool {
+pub spec fn needs_crossings(clues: [Clue], solution: Filling) -> Bool {
   every clue in clues {
     any decoy: Decoy {
       works_apart(decoy, clues) and decoy.answer(clue.entry) != clue.entry.read(solution)
@@ -58,7 +58,7 @@ spec fn needs_crossings(clues: [Clue], solution: Filling) -> Bool {
 }
 
 // Every clue is true, and every answer has as many digits as its entry has squares.
-spec fn works_apart(decoy: Decoy, clues: [Clue]) -> Bool {
+pub spec fn works_apart(decoy: Decoy, clues: [Clue]) -> Bool {
   every clue in clues {
     clue.holds(entry => decoy.answer(entry))
       and 10.power(clue.entry.length - 1) <= decoy.answer(clue.entry) < 10.power(clue.entry.length)
@@ -88,7 +88,9 @@ pub fn Puzzle.checked(
   moves: [Move],
   found: [Decoy],
 ) -> Puzzle {
-  claim if succeeds { result.grade == grade }
+  claim if succeeds {
+    result.grade == grade and result.shape == shape and result.clues == clues
+  }
 
   if clues.map(clue => clue.entry) != shape.entries { fail Flaw.clues_dont_match_entries }
   for clue in clues {
@@ -122,7 +124,7 @@ fn is_fair(move: Move, shape: Grid, clues: [Clue]) -> Bool {
 }
 
 // The search for decoys is only tested, so this doesn't take its word.
-fn vary_every_entry(found: [Decoy], clues: [Clue], solution: Filling) -> Bool {
+pub fn vary_every_entry(found: [Decoy], clues: [Clue], solution: Filling) -> Bool {
   claim if result { needs_crossings(clues, solution) }
 
   for decoy in found {
@@ -132,7 +134,7 @@ fn vary_every_entry(found: [Decoy], clues: [Clue], solution: Filling) -> Bool {
   clues.all(clue => found.any(decoy => decoy.answer(clue.entry) != clue.entry.read(solution)))
 }
 
-fn fools_every_clue(decoy: Decoy, clues: [Clue]) -> Bool {
+pub fn fools_every_clue(decoy: Decoy, clues: [Clue]) -> Bool {
   claim result == works_apart(decoy, clues)
 
   for clue in clues {
