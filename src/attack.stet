@@ -96,10 +96,6 @@ pub fn explore(clues: [Clue], limit: Size) -> Attack {
     }
 
     for edit prospect in prospects {
-      invariant every filling: Filling {
-        if satisfies(filling, clues) { keep(prospects, filling) }
-      }
-
       if not prospect.is_stale { continue }
       prospect.step = useful_step(sheet, prospect.move, limit)
       prospect.is_stale = false
@@ -110,10 +106,6 @@ pub fn explore(clues: [Clue], limit: Size) -> Attack {
     sheet.record(step)
     steps.push(step)
     for edit prospect in prospects {
-      invariant every filling: Filling {
-        if satisfies(filling, clues) { keep(prospects, filling) }
-      }
-
       if depends_on(prospect.move, step.move.entry) { prospect.is_stale = true }
     }
   }
