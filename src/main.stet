@@ -68,8 +68,8 @@ fn refuse_shared_file() -> u8 {
 }
 
 fn would_replace(options: Options, source: Path) -> Bool {
-  (options.svg is some(puzzle) and is_same_place(puzzle.path(), source))
-    or (options.key_svg is some(key) and is_same_place(key.path(), source))
+  (options.svg is some(puzzle) and io.is_same_file(puzzle.path(), source))
+    or (options.key_svg is some(key) and io.is_same_file(key.path(), source))
 }
 
 fn run(options: Options) -> u8 {

@@ -17,8 +17,9 @@ expect_pages() {
   test "$(grep -acE '/MediaBox \[0 0 59[45][.0-9]* 84[12][.0-9]*\]' printed.pdf)" = "$2"
 }
 
-for options in "-n 3 -g easy" "-n 6 -g hard" "-n 8 -g hard"; do
-  "$PROGRAM" $options -s 1 --svg puzzle.svg --key-svg key.svg > out
+cp "$(dirname "$0")/crowded.txt" .
+for options in "-n 3 -g easy -s 1" "-n 6 -g hard -s 1" "-n 8 -g hard -s 1" "--from crowded.txt"; do
+  "$PROGRAM" $options --svg puzzle.svg --key-svg key.svg > out
   expect_pages puzzle.svg 1
   expect_pages key.svg "$(grep -c '>Sheet [0-9]* of [0-9]*<' key.svg)"
 done
