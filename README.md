@@ -12,17 +12,19 @@ candidates that each step lists and why it strikes some out.
     out/crossnumber
     out/crossnumber --size 4 --grade easy --seed 7 --key
     out/crossnumber --size 6 --grade hard --svg puzzle.svg --key-svg key.svg
+    out/crossnumber --from round1.txt --key
 
 | Option | What it does |
 |-|-|
 | `-n`, `--size N` | Squares along each side, from 3 to 8. The default is 5. Entries have 2 to 4 digits. |
 | `-g`, `--grade NAME` | `easy`, `medium` (the default) or `hard`. A step lists at most 6, 12 or 24 candidates. |
 | `-s`, `--seed N` | Makes the same puzzle again, given the same size and grade. |
+| `--from FILE` | Checks and prints a puzzle that you've edited or typed, as described below. |
 | `-k`, `--key` | Prints the key after the puzzle. |
 | `--svg FILE` | Saves the puzzle as a picture, the size of an A4 page. |
 | `--key-svg FILE` | Saves the key as one picture of as many A4 sheets as it needs, one below another. |
 
-The puzzle is always printed as text. Without `--seed`, a fresh seed is reported on standard error.
+The puzzle is always printed as text. Without `--seed` or `--from`, a fresh seed is reported on standard error.
 Keep it from contestants, since it leads to the key. The largest puzzles take two or three seconds,
 and now and then ten.
 
@@ -40,10 +42,64 @@ pair, and after any of them you should save both again:
 - A key's file that can be written but not renamed over, such as one that's mounted by itself.
 - Two runs that save to the same names at once, or a run that saves just one of the pictures.
 
+## Checking your own puzzle
+
+Save a puzzle's text, edit it, and give it to `--from`. If it keeps the rules, it's printed like a made
+one, at the lowest grade whose lists can finish it, and its key says "from a file" in place of a seed.
+`--grade` is then the highest grade that you accept, and is `hard` by default.
+
+The file is plain text, in ASCII or UTF-8. You can also type one afresh, with `.` for a white square
+and `#` for a block:
+
+    ...
+    .#.
+    .##
+
+    Across
+    1. 2 Down plus 100
+
+    Down
+    1. A cube
+    2. A Fibonacci number
+
+- Lines above the grid are ignored, and so is everything from a later line that begins with KEY. Blank
+  lines, extra spaces, capitals and Windows line ends don't matter.
+- The grid is square, 3 to 8 a side, and is numbered afresh. It has some entry, entries have 2 to 4
+  digits, and every white square is in one. It needn't be symmetric.
+- Each entry has one clue, in any order, and any clue may be used at any grade.
+
+These are the wordings. X and Y are entries such as `4 Across`, B is from 2 to 9, and N from 0 to 9999.
+A clue can't mention its own entry, a missing one, or the same one twice.
+
+| A clue that mentions | Wordings |
+|-|-|
+| no other entry | `A square`, `A cube`, `A prime`, `A triangular number`, `A Fibonacci number`, `A palindrome`, `A power of B`, `A multiple of N`, `Its digits add up to N`, `Its digits multiply to N` |
+| one | `Twice X`, `Three times X` and so on to `Nine times X`, `Half of X`, `X divided by B`, `X plus N`, `X minus N`, `The digit sum of X`, `The digit product of X`, `The square of X`, `The square root of X`, `A multiple of X`, `A factor of X` |
+| one of equal length | `X written backward`, `The digits of X, rearranged` |
+| two | `X plus Y`, `X minus Y`, `X times Y` |
+
+Any other file exits with 2, and names the line, or the entry that lacks a clue. So does `--from` with
+`--size` or `--seed`, or with a picture that would be saved over FILE. A file that can't be read exits
+with 1. A puzzle that breaks a rule exits with 3, and gives the first of these that applies:
+
+| Reason | What it names |
+|-|-|
+| `no filling works` | |
+| `more than one filling works: 1 Across can be 225 or 275` | One entry, and two answers that it has in fillings that work. |
+| `the clues give away 7 Across` | The first entry that's settled without the crossings. |
+| `lists of 6 can't finish it: 3 Across, 4 Down` | Each entry with an open square when no step gets further. |
+
+It may instead exit with 3 and `too hard to check`, once its searches have looked at 1,000,000,000
+numbers. That count is the same on every machine, and took three to seven seconds on the one that it was
+tried on. Of over 30,000 puzzles with one or two clues swapped, none reached it, and nearly all took
+under a tenth of a second. An unedited puzzle needs next to no searching.
+
+A refusal prints nothing on standard output, and makes or changes no picture.
+
 ## How sure it is
 
-A search proposes each puzzle, and src/puzzle.stet works through it as a reader would before anything
-is printed.
+A search proposes each puzzle, or it's read from a file. Either way, src/puzzle.stet works through it
+as a reader would before anything is printed.
 
 **Proved,** of every puzzle that gets past that check (src/reasoning.stet defines the terms):
 - Only one filling works. Any filling in which every clue is true and no entry begins with zero has
@@ -62,6 +118,14 @@ is printed.
 - The first step uses a clue that mentions no other entry.
 - Without the crossings, the clues leave every entry at least two answers.
 
+**Proved,** of a grid and clues that have been read from a file (src/vetting.stet):
+- If they're accepted, the puzzle has just that grid and those clues, and no higher grade than you allow.
+- After `no filling works`, none does. After `the clues give away` or `can't finish it`, no second
+  filling works. An entry that's given away has no other answer that fits the clues without the crossings.
+- The rest of those reasons is checked on every refusal, with a proof that the check can't be skipped:
+  the filling works, or both do, and each entry before the one that's given away has another answer
+  without the crossings. For `can't finish it`, every entry has.
+
 **Also proved:**
 - The heights of the parts on the puzzle's page, and on each sheet of the key, add up to no more than
   an A4 page holds. That the puzzle's squares stay at least 32 pixels wide, and that no one part of the
@@ -78,6 +142,10 @@ meaning of each clue as the program has them, and say nothing of what's printed.
 tested:**
 - That the words of each clue say what the program means by it. The arithmetic of primes, digit sums
   and so on is tested on every number up to 9999.
+- That a file is read as it's written, and that an unedited puzzle comes back as it was.
+- That a file's grade is the lowest that can finish it, and that `can't finish it` names just the
+  entries that no step can fill. src/editor.tests swaps clues in small puzzles, and compares each
+  verdict with the contestant's fillings, and with trying every step over and over.
 - The numbering of the grid, against a plain version on random patterns of blocks.
 - That the text shows the puzzle that was checked, and that the key's explanations are true. An
   independent contestant (src/contestant.tests) reads the printed page, finds all its fillings, and
