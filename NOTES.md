@@ -1,7 +1,11 @@
 # Notes
 
 ## Open questions about the spec
-None.
+- **What should `--junior` do when a digit sum won't do in place of the old clue?** The new clues can
+  allow a second filling (rule 3), need longer lists than the grade allows (rule 5) or give an answer
+  away (rule 6). That happened for 168 of 480 medium and hard seeds: 12 of 80 at size 3, 25 of 80 at size 5
+  and 52 of 80 at size 8. For now the rules win, and such a seed or file is refused. Some might be saved by
+  letting the program choose some other clue for those entries, but the ticket names just the digit sum.
 
 ## Rules that must always hold
 1. Every clue is exactly true of the answers in the key.
@@ -20,6 +24,9 @@ None.
 10. The reason that's given for refusing a puzzle is true, and is the first that applies. A refusal
     prints nothing on standard output, and makes or changes no picture.
 11. An unedited puzzle comes back from a file with the same text, grade and steps as its seed gave.
+12. A junior sheet is printed only if it keeps all of these rules, with its own clues.
+13. No junior sheet or key mentions triangular or Fibonacci numbers.
+14. A junior sheet has the same grid and answers as the seniors' sheet.
 
 ## Other rules that a user would notice
 - To list a candidate is to write down a number that fits a clue and the digits already in the grid,
@@ -46,6 +53,12 @@ None.
   that standard output or standard error is sent to. If they meet through a link to a file that doesn't
   exist yet, the puzzle is saved before the refusal. A named pipe is refused.
 - The text is printed after the pictures are saved, and they stay if printing fails.
+
+### Junior sheets
+- A junior sheet has the lowest grade that can finish it, and never a higher one than `--grade`. With
+  `--from`, that's hard by default, so the juniors' grade can be higher than the seniors'.
+- A fresh seed is always one that has a junior sheet. Any others that were drawn aren't reported.
+- A sheet whose grade drops keeps its other clues, so an easy one may have a digit product, say.
 
 ### The maker's tastes, which don't bind a puzzle from a file
 - A grid looks the same upside down, is all in one piece, and has some blocks, up to a third of it.
