@@ -197,7 +197,7 @@ pub fn fillings(questions: [Question], take lists: Lists) -> List<Answers> {
   found
 }
 
-fn key_answers(key: Str, questions: [Question]) -> Answers {
+pub fn key_answers(key: Str, questions: [Question]) -> Answers {
   rows = key.lines().filter(line => line.starts_with("|"))
   var answers = Map<Text, Int>()
   for question in questions {

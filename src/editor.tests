@@ -71,7 +71,7 @@ fn left_open(clues: [Clue], limit: Int) -> List<Entry> {
 }
 
 // Returns the grade, or the reason for a refusal, less any entry that has two answers.
-fn due_verdict(questions: [Question], clues: [Clue], highest: Grade) -> Text {
+pub fn due_verdict(questions: [Question], clues: [Clue], highest: Grade) -> Text {
   answers = match fillings(questions, first_lists(questions)) {
     [] => return "no filling works"
     [only] => only

@@ -164,7 +164,7 @@ pub fn expect_puzzle_matches_text(made: Puzzle) {
 }
 
 // Reads the sheets one at a time, as if they'd been printed, and returns them.
-fn expect_key_matches_text(made: Puzzle, seed: Int?) -> List<Drawing> {
+pub fn expect_key_matches_text(made: Puzzle, seed: Int?) -> List<Drawing> {
   origin = if seed is some(number) { "seed {number}" } else { "from a file" }
   whole = drawing.read(svg_key.picture(made, seed))
   whole.expect_a4_paper()
