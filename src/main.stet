@@ -6,6 +6,7 @@ import unix { Stderr }
 import ./grades { Grade }
 import ./grid { Side }
 import ./grid_reader { BadLine }
+import ./junior { NoJuniorSheet }
 import ./puzzle { Puzzle }
 import ./puzzle_file { MissingClue }
 import ./saving { Picture }
@@ -21,6 +22,7 @@ data Options {
   grade: Grade?,       // a step lists at most 6, 12 or 24 candidates, medium by default
   seed: Int?,          // make the same puzzle again
   from: cli.File?,     // check this puzzle, at any grade up to --grade or hard
+  junior: Bool,        // give digit sums in place of triangular and Fibonacci clues
   key: Bool,           // also print the answers and an order of attack
   svg: cli.File?,      // also save the puzzle as a picture
   key_svg: cli.File?,  // also save the key as a picture
@@ -81,20 +83,28 @@ fn run(options: Options) -> u8 {
 
   source = options.from else {
     seed = options.seed else fresh_seed()
-    return publish(
-      setter.make(options.size else 5, options.grade else :medium, seed),
-      seed,
-      options,
-    )
+    return publish(from_seed(seed, options), seed, options)
   }
 
   if would_replace(options, source.path()) {
     return cli.report(cli.invalid("crossnumber", "a picture can't be saved over the --from file"))
   }
 
+  publish(from_file(source.path(), options), none, options)
+}
+
+fn from_seed(seed: Int, options: Options) -> Puzzle {
+  grade = options.grade else :medium
+  made = setter.make(options.size else 5, grade, seed)
+  if options.junior { junior.reword(made, grade) } else { made }
+}
+
+fn from_file(source: Path, options: Options) -> Puzzle {
   // A title may be in any encoding, since it's ignored.
-  proposal = puzzle_file.read(io.read(source.path()).utf8_lossy())
-  publish(vetting.vet(proposal.shape, proposal.clues, options.grade else :hard), none, options)
+  proposal = puzzle_file.read(io.read(source).utf8_lossy())
+  highest = options.grade else :hard
+  made = vetting.vet(proposal.shape, proposal.clues, highest)
+  if options.junior { junior.reword(made, highest) } else { made }
 }
 
 fn publish(made: Puzzle, seed: Int?, options: Options) -> u8 {
@@ -132,6 +142,7 @@ fn main() -> u8 {
       BadLine(bad) => refuse(2, "line {bad.number}: {bad.reason}")
       MissingClue(missing) => refuse(2, "{missing.entry.name()} has no clue")
       Refusal(refusal) => refuse(3, refusal.reason())
+      NoJuniorSheet(clash) => refuse(3, "no junior sheet: once reworded, {clash.refusal.reason()}")
     }
   }
 }

@@ -552,3 +552,348 @@ test "a file that can't be read, or a picture that can't be saved, exits with 1"
     expect_nothing_saved("--from rounds/1.txt --svg puzzle.svg --key-svg no/key.svg", "no/key.svg")
   })
 }
+
+// This is what size 3, medium, seed 2 prints.
+const seniors_sheet = """
+  CROSS-NUMBER
+
+  Put one digit in each white square, so that every clue is true.
+  No entry begins with zero, and only one filling works.
+  Medium: you never need to list more than 12 candidates at a time.
+
+  +-----+-----+-----+
+  |#####|1    |2    |
+  |#####|     |     |
+  +-----+-----+-----+
+  |3    |     |     |
+  |     |     |     |
+  +-----+-----+-----+
+  |4    |     |#####|
+  |     |     |#####|
+  +-----+-----+-----+
+
+  Across
+    1. A cube
+    3. Nine times 3 Down
+    4. A Fibonacci number
+
+  Down
+    1. Its digits add up to 20
+    2. 3 Across divided by 6
+    3. A triangular number
+
+  """
+
+test "a junior sheet has digit sums in place of triangular and Fibonacci numbers" with scenarios {
+  juniors_sheet = seniors_sheet
+    .replace("A Fibonacci number", "Its digits add up to 17")
+    .replace("A triangular number", "Its digits add up to 10")
+  with_tool(() => {
+    expect run_command("-n 3 -g medium -s 2") == CommandResult { stdout: seniors_sheet }
+    expect run_command("-n 3 -g medium -s 2 --junior") == CommandResult { stdout: juniors_sheet }
+  })
+}
+
+test "both junior pictures have the new wording" with scenarios {
+  set_time_limit(120s)
+  with_tool(() => {
+    outcome = run_command("-n 5 -g hard -s 10 --junior --svg junior.svg --key-svg junior-key.svg")
+    for name in ["junior.svg", "junior-key.svg"] {
+      svg = read_file(name) else panic("it wasn't saved")
+      expect svg.contains("Its digits add up to 19")
+      expect not svg.contains("triangular") and not svg.contains("Fibonacci")
+    }
+
+    expect outcome.exit_code == 0 and outcome.stderr == ""
+    expect outcome.stdout == """
+      CROSS-NUMBER
+
+      Put one digit in each white square, so that every clue is true.
+      No entry begins with zero, and only one filling works.
+      Hard: you never need to list more than 24 candidates at a time.
+
+      +-----+-----+-----+-----+-----+
+      |1    |     |2    |3    |#####|
+      |     |     |     |     |#####|
+      +-----+-----+-----+-----+-----+
+      |     |#####|4    |     |5    |
+      |     |#####|     |     |     |
+      +-----+-----+-----+-----+-----+
+      |6    |7    |#####|8    |     |
+      |     |     |#####|     |     |
+      +-----+-----+-----+-----+-----+
+      |9    |     |10   |#####|     |
+      |     |     |     |#####|     |
+      +-----+-----+-----+-----+-----+
+      |#####|11   |     |     |     |
+      |#####|     |     |     |     |
+      +-----+-----+-----+-----+-----+
+
+      Across
+        1. A palindrome
+        4. Its digits multiply to 14
+        6. Its digits add up to 10
+        8. Twice 10 Down
+        9. A multiple of 32
+       11. 1 Down written backward
+
+      Down
+        1. A multiple of 65
+        2. Its digits add up to 3
+        3. 2 Down times 10 Down
+        5. Its digits add up to 19
+        7. A palindrome
+       10. A square
+
+      """
+  })
+}
+
+test "a junior sheet gets a lower grade if its lists can finish it" with scenarios {
+  with_tool(() => {
+    outcome = run_command("-n 4 -g medium -s 19 --junior")
+    expect outcome.exit_code == 0
+    expect outcome.stdout == """
+      CROSS-NUMBER
+
+      Put one digit in each white square, so that every clue is true.
+      No entry begins with zero, and only one filling works.
+      Easy: you never need to list more than 6 candidates at a time.
+
+      +-----+-----+-----+-----+
+      |1    |2    |#####|3    |
+      |     |     |#####|     |
+      +-----+-----+-----+-----+
+      |4    |     |5    |     |
+      |     |     |     |     |
+      +-----+-----+-----+-----+
+      |6    |     |     |     |
+      |     |     |     |     |
+      +-----+-----+-----+-----+
+      |     |#####|7    |     |
+      |     |#####|     |     |
+      +-----+-----+-----+-----+
+
+      Across
+        1. Its digits multiply to 15
+        4. Its digits add up to 18
+        6. Its digits add up to 12
+        7. A square
+
+      Down
+        1. The digits of 6 Across, rearranged
+        2. Seven times 1 Across
+        3. Its digits multiply to 25
+        5. Eight times 7 Across
+
+      """
+  })
+}
+
+test "a puzzle with neither kind of clue is the same for juniors, pictures and all" with scenarios {
+  with_tool(() => {
+    outcome = run_command("-n 3 -g medium -s 3 -k --junior --svg j.svg --key-svg j-key.svg")
+    expect run_command("-n 3 -g medium -s 3 -k --svg s.svg --key-svg s-key.svg") == outcome
+    expect read_file("j.svg") == read_file("s.svg")
+    expect read_file("j-key.svg") == read_file("s-key.svg")
+    expect outcome.exit_code == 0
+    expect outcome.stdout == """
+      CROSS-NUMBER
+
+      Put one digit in each white square, so that every clue is true.
+      No entry begins with zero, and only one filling works.
+      Medium: you never need to list more than 12 candidates at a time.
+
+      +-----+-----+-----+
+      |1    |2    |#####|
+      |     |     |#####|
+      +-----+-----+-----+
+      |3    |     |4    |
+      |     |     |     |
+      +-----+-----+-----+
+      |#####|5    |     |
+      |#####|     |     |
+      +-----+-----+-----+
+
+      Across
+        1. A multiple of 5 Across
+        3. Its digits add up to 22
+        5. Its digits add up to 2
+
+      Down
+        1. Its digits multiply to 63
+        2. A square
+        4. A multiple of 13
+
+      KEY (size 3, medium, seed 3)
+
+      +-----+-----+-----+
+      |1    |2    |#####|
+      |  9  |  9  |#####|
+      +-----+-----+-----+
+      |3    |     |4    |
+      |  7  |  6  |  9  |
+      +-----+-----+-----+
+      |#####|5    |     |
+      |#####|  1  |  1  |
+      +-----+-----+-----+
+
+      Across
+        1. A multiple of 5 Across = 99
+        3. Its digits add up to 22 = 769
+        5. Its digits add up to 2 = 11
+
+      Down
+        1. Its digits multiply to 63 = 97
+        2. A square = 961
+        4. A multiple of 13 = 91
+
+      Order of attack
+        1. 5 Across: Its digits add up to 2.
+           Candidates: 11 20
+        2. 4 Down: A multiple of 13.
+           Candidates: 13 26 39 52 65 78 91
+           The last digit must be 0 or 1, because of 5 Across.
+           Answer: 91
+        3. 5 Across: Go back to its list.
+           Candidates: 11 20
+           The last digit must be 1, because of 4 Down.
+           Answer: 11
+        4. 1 Down: Its digits multiply to 63.
+           Candidates: 79 97
+        5. 3 Across: Its digits add up to 22, like __9.
+           Candidates: 499 589 679 769 859 949
+           The first digit must be 7 or 9, because of 1 Down.
+           Keep: 769 949
+        6. 1 Across: A multiple of 5 Across.
+           Candidates: 11 22 33 44 55 66 77 88 99
+           The first digit must be 7 or 9, because of 1 Down.
+           Keep: 77 99
+        7. 2 Down: A square, like __1.
+           Candidates: 121 361 441 841 961
+           The first digit must be 7 or 9, because of 1 Across.
+           Answer: 961
+        8. 1 Across: Go back to its list.
+           Candidates: 77 99
+           The last digit must be 9, because of 2 Down.
+           Answer: 99
+        9. 3 Across: Go back to its list.
+           Candidates: 769 949
+           The second digit must be 6, because of 2 Down.
+           Answer: 769
+
+      """
+  })
+}
+
+test "a file is reworded for juniors" with scenarios {
+  text = """
+    .#..
+    ...#
+    #...
+    ..#.
+
+    Across
+      2. a cube
+      3. a triangular number
+      5. three times 6 down
+      7. a palindrome
+
+    down
+      1. a square
+      2. a fibonacci number
+      4. six times 7 across
+      6. its digits add up to 16
+
+    """
+
+  with_tool(() => {
+    write_file("round1.txt", text)
+    outcome = run_command("--from round1.txt --junior")
+    expect outcome.exit_code == 0 and read_file("round1.txt") == text
+    expect outcome.stdout == """
+      CROSS-NUMBER
+
+      Put one digit in each white square, so that every clue is true.
+      No entry begins with zero, and only one filling works.
+      Medium: you never need to list more than 12 candidates at a time.
+
+      +-----+-----+-----+-----+
+      |1    |#####|2    |     |
+      |     |#####|     |     |
+      +-----+-----+-----+-----+
+      |3    |4    |     |#####|
+      |     |     |     |#####|
+      +-----+-----+-----+-----+
+      |#####|5    |     |6    |
+      |#####|     |     |     |
+      +-----+-----+-----+-----+
+      |7    |     |#####|     |
+      |     |     |#####|     |
+      +-----+-----+-----+-----+
+
+      Across
+        2. A cube
+        3. Its digits add up to 9
+        5. Three times 6 Down
+        7. A palindrome
+
+      Down
+        1. A square
+        2. Its digits add up to 8
+        4. Six times 7 Across
+        6. Its digits add up to 16
+
+      """
+  })
+}
+
+test "a file is refused as it's written, even if its junior clues would do" with scenarios {
+  (text, options, exit_code, reason) = each(
+    (
+      "...\n.#.\n.##\n\nAcross\n1. 2 Down plus 900\n\nDown\n1. A cube\n2. A Fibonacci number\n",
+      "",
+      3,
+      "no filling works",
+    ),
+    (
+      round_one.replace("A square", "A triangular number"),
+      "-g easy",
+      3,
+      "lists of 6 can't finish it: 1 Across, 3 Across, 5 Across, 1 Down, 2 Down, 4 Down",
+    ),
+    (round_one.replace("  6. A cube\n", ""), "", 2, "6 Down has no clue"),
+  )
+
+  with_tool(() => expect_refusal(text, "--junior {options}", exit_code, reason))
+}
+
+test "junior clues that break a rule are refused, from a seed or from its file" with scenarios {
+  (grade, seed, fault) = each(
+    ("hard", 4, "more than one filling works: 1 Across can be 121 or 324"),
+    ("medium", 9, "the clues give away 4 Across"),
+    (
+      "medium",
+      26,
+      "lists of 12 can't finish it: 1 Across, 3 Across, 4 Across, 1 Down, 2 Down, 3 Down",
+    ),
+  )
+
+  reason = "no junior sheet: once reworded, {fault}"
+  with_tool(() => {
+    senior = run_command("-n 3 -g {grade} -s {seed}")
+    expect_refusal(senior.stdout, "-g {grade} --junior", 3, reason)
+    before = all_files()
+    expect run_command("-n 3 -g {grade} -s {seed} --junior -k --svg puzzle.svg --key-svg key.svg")
+      == CommandResult { exit_code: 3, stderr: "crossnumber: {reason}\n" }
+    expect all_files() == before
+  })
+}
+
+test "a file's junior sheet may be hard, unless a lower grade is asked for" with scenarios {
+  with_tool(() => {
+    write_file("round1.txt", run_command("-n 3 -g medium -s 26").stdout)
+    expect run_command("--from round1.txt --junior").stdout.contains("\nHard: ")
+    expect run_command("-n 3 -s 26 --junior").exit_code == 3
+  })
+}
