@@ -32,15 +32,20 @@ Options is cli.Cli {
   size as "-n --size", grade as "-g --grade", seed as "-s --seed", key as "-k --key"
 }
 
+const fresh_seed_count = 1_000_000_000
+
+fn fresh_seed() -> Int {
+  seed = Random.below(fresh_seed_count)
+  report_seed(seed)
+  seed
+}
+
 // The seed leads to the answers, so it's kept off the puzzle itself. It's also the only way to get
 // the key later, so this fails if it can't be reported.
-fn fresh_seed() -> Int {
-  seed = Random.below(1_000_000_000)
+fn report_seed(seed: Int) {
   if Stderr.write("crossnumber: seed {seed}\n") is :failed(reason) {
     fail io.error("standard error", reason)
   }
-
-  seed
 }
 
 // Saving a picture replaces its file, along with any other output that went there. The key could
@@ -82,6 +87,7 @@ fn run(options: Options) -> u8 {
   if has_shared_file(options) { return refuse_shared_file() }
 
   source = options.from else {
+    if options.junior and options.seed is none { return publish_fresh_junior(options) }
     seed = options.seed else fresh_seed()
     return publish(from_seed(seed, options), seed, options)
   }
@@ -91,6 +97,16 @@ fn run(options: Options) -> u8 {
   }
 
   publish(from_file(source.path(), options), none, options)
+}
+
+// Any seed will do, so one that has no junior sheet is passed over.
+fn publish_fresh_junior(options: Options) -> u8 {
+  loop {
+    seed = Random.below(fresh_seed_count)
+    made = from_seed(seed, options) catch NoJuniorSheet(_) { continue }
+    report_seed(seed)
+    return publish(made, seed, options)
+  }
 }
 
 fn from_seed(seed: Int, options: Options) -> Puzzle {

@@ -897,3 +897,21 @@ test "a file's junior sheet may be hard, unless a lower grade is asked for" with
     expect run_command("-n 3 -s 26 --junior").exit_code == 3
   })
 }
+
+// A seed of this size has no junior sheet about one time in five.
+test "a fresh seed always has a junior sheet, and is the only one reported" with scenarios {
+  set_time_limit(120s)
+  with_tool(() => {
+    var seeds = Set<Int>()
+    for _ in 0..30 {
+      outcome = run_command("-n 3 -g hard -k --junior")
+      seed = reported_seed(outcome)
+      made = junior.reword(setter.make(3, :hard, seed), :hard)
+      expect outcome.exit_code == 0
+      expect outcome.stdout == "{text_sheet.puzzle_text(made)}\n{text_sheet.key_text(made, seed)}"
+      seeds.add(seed)
+    }
+
+    expect seeds.size == 30
+  })
+}
