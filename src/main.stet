@@ -124,6 +124,8 @@ fn from_file(source: Path, options: Options) -> Puzzle {
 }
 
 fn publish(made: Puzzle, seed: Int?, options: Options) -> u8 {
+  proved require if options.junior { junior.suits_juniors(made.clues) }
+
   var pictures = List<Picture>()
   if options.svg is some(file) {
     pictures.push(Picture { path: file.path(), svg: svg_puzzle.picture(made) })

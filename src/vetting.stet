@@ -33,7 +33,7 @@ pub fn Refusal.reason(self) -> Text {
 
 // What each refusal says, or takes for granted by coming after the others. Which entries the
 // reader's steps leave open isn't covered.
-spec fn Refusal.is_true_of(self, clues: [Clue]) -> Bool {
+pub spec fn Refusal.is_true_of(self, clues: [Clue]) -> Bool {
   match self {
     :no_filling => every filling: Filling { not works(filling, clues) }
     :several_fillings(entry, smaller, larger) =>
