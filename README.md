@@ -13,6 +13,7 @@ candidates that each step lists and why it strikes some out.
     out/crossnumber --size 4 --grade easy --seed 7 --key
     out/crossnumber --size 6 --grade hard --svg puzzle.svg --key-svg key.svg
     out/crossnumber --from round1.txt --key
+    out/crossnumber --size 5 --grade hard --seed 10 --junior
 
 | Option | What it does |
 |-|-|
@@ -20,6 +21,7 @@ candidates that each step lists and why it strikes some out.
 | `-g`, `--grade NAME` | `easy`, `medium` (the default) or `hard`. A step lists at most 6, 12 or 24 candidates. |
 | `-s`, `--seed N` | Makes the same puzzle again, given the same size and grade. |
 | `--from FILE` | Checks and prints a puzzle that you've edited or typed, as described below. |
+| `--junior` | Gives digit sums in place of triangular and Fibonacci clues, with the same answers. See below. |
 | `-k`, `--key` | Prints the key after the puzzle. |
 | `--svg FILE` | Saves the puzzle as a picture, the size of an A4 page. |
 | `--key-svg FILE` | Saves the key as one picture of as many A4 sheets as it needs, one below another. |
@@ -96,10 +98,31 @@ under a tenth of a second. An unedited puzzle needs next to no searching.
 
 A refusal prints nothing on standard output, and makes or changes no picture.
 
+## A junior sheet
+
+`--junior` takes the puzzle that the other options give, and turns each `A triangular number` and
+`A Fibonacci number` into `Its digits add up to N`. The grid, the answers and the other clues stay, so
+one filled grid marks both sheets. The key has an order of attack for the new clues, and the grade is the
+lowest that can finish them, up to `--grade`. A puzzle with neither kind of clue comes out unchanged.
+
+**Not every puzzle has a junior sheet.** A digit sum can allow a second filling, give an answer away, or
+need longer lists than `--grade` allows. That goes for about one medium or hard seed in three at size 5,
+and two in three at size 8. The run then exits with 3, prints and saves nothing, and gives one of the
+reasons above:
+
+    crossnumber: no junior sheet: once reworded, the clues give away 4 Across
+
+So make the juniors' sheet first. Without `--seed` or `--from`, fresh seeds are tried until one has a junior
+sheet, which takes about three times as long at size 8. Only that seed is reported, and it gives the
+seniors' sheet when you leave out `--junior`. To keep a puzzle that's refused, edit its clues and use `--from`.
+
+With `--from`, the file is first checked as it's written. `--grade` is `hard` by default there, so
+the juniors' grade can come out higher than the seniors'. Give `--grade` to rule that out.
+
 ## How sure it is
 
 A search proposes each puzzle, or it's read from a file. Either way, src/puzzle.stet works through it
-as a reader would before anything is printed.
+as a reader would before anything is printed. It does so again for a junior sheet's new clues.
 
 **Proved,** of every puzzle that gets past that check (src/reasoning.stet defines the terms):
 - Only one filling works. Any filling in which every clue is true and no entry begins with zero has
@@ -126,6 +149,12 @@ as a reader would before anything is printed.
   the filling works, or both do, and each entry before the one that's given away has another answer
   without the crossings. For `can't finish it`, every entry has.
 
+**Proved,** of the rewording for juniors (src/junior.stet):
+- The result has the seniors' grid and answers. Each triangular or Fibonacci clue has become its answer's
+  digit sum, and the others are as they were. A puzzle that has neither comes back unchanged.
+- With `--junior`, a puzzle that has either kind of clue is never printed or drawn.
+- A refusal's reason is as sure as a file's, of the new clues, and is never `no filling works`.
+
 **Also proved:**
 - The heights of the parts on the puzzle's page, and on each sheet of the key, add up to no more than
   an A4 page holds. That the puzzle's squares stay at least 32 pixels wide, and that no one part of the
@@ -146,6 +175,9 @@ tested:**
 - That a file's grade is the lowest that can finish it, and that `can't finish it` names just the
   entries that no step can fill. src/editor.tests swaps clues in small puzzles, and compares each
   verdict with the contestant's fillings, and with trying every step over and over.
+- That a junior sheet's grade is the lowest that can finish it and no higher than `--grade`, that
+  `can't finish it` is true of its clues, and that the command rewords the puzzle that its other options
+  give. src/junior.tests rewords printed pages, and compares the verdicts in the same way.
 - The numbering of the grid, against a plain version on random patterns of blocks.
 - That the text shows the puzzle that was checked, and that the key's explanations are true. An
   independent contestant (src/contestant.tests) reads the printed page, finds all its fillings, and
@@ -160,3 +192,4 @@ tested:**
 - That a picture that can't be saved leaves both files as they were.
 - The smaller rules in NOTES.md, and that a middle digit doesn't shorten a list of squares and the like.
 - That the search ends, and proposes only puzzles that pass. It tries new grids until one works.
+  The same goes for finding a fresh seed that has a junior sheet.
