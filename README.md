@@ -114,7 +114,9 @@ reasons above:
 
 So make the juniors' sheet first. Without `--seed` or `--from`, fresh seeds are tried until one has a junior
 sheet, which takes about three times as long at size 8. Only that seed is reported, and it gives the
-seniors' sheet when you leave out `--junior`. To keep a puzzle that's refused, edit its clues and use `--from`.
+seniors' sheet when you leave out `--junior`. Keep the `--grade` that you first gave: the junior key may
+show a lower one, which makes a different puzzle from the same seed. To keep a puzzle that's refused,
+edit its clues and use `--from`.
 
 With `--from`, the file is first checked as it's written. `--grade` is `hard` by default there, so
 the juniors' grade can come out higher than the seniors'. Give `--grade` to rule that out.
@@ -132,9 +134,10 @@ as a reader would before anything is printed. It does so again for a junior shee
 - It has no guess. A step uses only a printed clue and what earlier steps have shown. A new list has
   exactly the numbers that fit its clue and its pattern, such as `3__`, and a pattern has only digits
   that are already known. A candidate is struck out just if the clue or a crossing rules it out.
-- No step's list of candidates is longer than the chosen grade allows, and a clue that joins three
-  entries never has the reader try more pairs than that. A new list of triangular numbers is
-  never shortened by a digit that comes after a blank.
+- No step's list of candidates is longer than the puzzle's grade allows, and a clue that joins three
+  entries never has the reader try more pairs than that. Numbers that the reader tests and finds not
+  to fit the clue aren't counted.
+- A new list of triangular numbers is never shortened by a digit that comes after a blank.
 
 **Checked on every puzzle,** with a proof that the check is right and can't be skipped:
 - Every entry has a clue, every clue is true, and no entry begins with zero.
@@ -143,17 +146,21 @@ as a reader would before anything is printed. It does so again for a junior shee
 
 **Proved,** of a grid and clues that have been read from a file (src/vetting.stet):
 - If they're accepted, the puzzle has just that grid and those clues, and no higher grade than you allow.
-- After `no filling works`, none does. After `the clues give away` or `can't finish it`, no second
-  filling works. An entry that's given away has no other answer that fits the clues without the crossings.
-- The rest of those reasons is checked on every refusal, with a proof that the check can't be skipped:
-  the filling works, or both do, and each entry before the one that's given away has another answer
-  without the crossings. For `can't finish it`, every entry has.
+- If it says `no filling works`, none does.
+- If it says `the clues give away` or `can't finish it`, no second filling works.
+- An entry that's said to be given away has no other answer that fits the clues without the crossings.
+
+**Checked on every refusal,** with a proof that the check can't be skipped:
+- For `more than one filling works`, each of the two answers is in a filling that works.
+- For `the clues give away`, some filling works, and no earlier entry is given away.
+- For `can't finish it`, some filling works, and no entry is given away.
 
 **Proved,** of the rewording for juniors (src/junior.stet):
 - The result has the seniors' grid and answers. Each triangular or Fibonacci clue has become its answer's
   digit sum, and the others are as they were. A puzzle that has neither comes back unchanged.
-- With `--junior`, a puzzle that has either kind of clue is never printed or drawn.
-- A refusal's reason is as sure as a file's, of the new clues, and is never `no filling works`.
+- With `--junior`, the puzzle that's printed or drawn has no triangular or Fibonacci clue.
+- If there's no junior sheet, what's said above of a file's refusal holds for the new clues. The
+  reason is never `no filling works`.
 
 **Also proved:**
 - The heights of the parts on the puzzle's page, and on each sheet of the key, add up to no more than
@@ -172,12 +179,12 @@ tested:**
 - That the words of each clue say what the program means by it. The arithmetic of primes, digit sums
   and so on is tested on every number up to 9999.
 - That a file is read as it's written, and that an unedited puzzle comes back as it was.
-- That a file's grade is the lowest that can finish it, and that `can't finish it` names just the
-  entries that no step can fill. src/editor.tests swaps clues in small puzzles, and compares each
-  verdict with the contestant's fillings, and with trying every step over and over.
-- That a junior sheet's grade is the lowest that can finish it and no higher than `--grade`, that
-  `can't finish it` is true of its clues, and that the command rewords the puzzle that its other options
-  give. src/junior.tests rewords printed pages, and compares the verdicts in the same way.
+- That a good file or junior sheet is accepted, at the lowest grade that can finish it. The proofs
+  don't rule out a needless `can't finish it` or `too hard to check`, or say which entries are left
+  unfinished. src/editor.tests and src/junior.tests compare verdicts with finding every filling, and
+  with trying every step over and over.
+- That the command passes on the size, grade and seed that you give, that `--junior` rewords the puzzle
+  that they make, and that a junior sheet's grade is no higher than `--grade`.
 - The numbering of the grid, against a plain version on random patterns of blocks.
 - That the text shows the puzzle that was checked, and that the key's explanations are true. An
   independent contestant (src/contestant.tests) reads the printed page, finds all its fillings, and
