@@ -915,3 +915,142 @@ test "a fresh seed always has a junior sheet, and is the only one reported" with
     expect seeds.size == 30
   })
 }
+
+test "a junior key gives the grade that made its puzzle, and then its own" with scenarios {
+  with_tool(() => {
+    sheet = run_command("-n 4 -g medium -s 19 --junior").stdout
+    key = """
+      KEY (size 4, medium, seed 19, junior sheet: easy)
+
+      +-----+-----+-----+-----+
+      |1    |2    |#####|3    |
+      |  5  |  3  |#####|  5  |
+      +-----+-----+-----+-----+
+      |4    |     |5    |     |
+      |  4  |  7  |  6  |  1  |
+      +-----+-----+-----+-----+
+      |6    |     |     |     |
+      |  2  |  1  |  4  |  5  |
+      +-----+-----+-----+-----+
+      |     |#####|7    |     |
+      |  1  |#####|  8  |  1  |
+      +-----+-----+-----+-----+
+
+      Across
+        1. Its digits multiply to 15 = 53
+        4. Its digits add up to 18 = 4761
+        6. Its digits add up to 12 = 2145
+        7. A square = 81
+
+      Down
+        1. The digits of 6 Across, rearranged = 5421
+        2. Seven times 1 Across = 371
+        3. Its digits multiply to 25 = 5151
+        5. Eight times 7 Across = 648
+
+      Order of attack
+        1. 1 Across: Its digits multiply to 15.
+           Candidates: 35 53
+        2. 2 Down: Seven times 1 Across.
+           Candidates: 245 371
+           The first digit must be 3 or 5, because of 1 Across.
+           Answer: 371
+        3. 7 Across: A square.
+           Candidates: 16 25 36 49 64 81
+        4. 5 Down: Eight times 7 Across.
+           Candidates: 128 200 288 392 512 648
+           The last digit can't be 0, because of 7 Across.
+           Keep: 128 288 392 512 648
+        5. 7 Across: Go back to its list. Use the clue to 5 Down, "Eight times 7 Across".
+           Candidates: 16 25 36 49 64 81
+           The clue leaves 16, 36, 49, 64 and 81.
+           The first digit must be 2 or 8, because of 5 Down.
+           Answer: 81
+        6. 5 Down: Go back to its list. Eight times 7 Across.
+           Candidates: 128 288 392 512 648
+           The clue leaves 648.
+           Answer: 648
+        7. 3 Down: Its digits multiply to 25, like ___1.
+           Candidates: 1551 5151 5511
+        8. 4 Across: Its digits add up to 18, like _76_.
+           Candidates: 1764 2763 3762 4761 5760
+           The last digit must be 1 or 5, because of 3 Down.
+           Answer: 4761
+        9. 3 Down: Go back to its list.
+           Candidates: 1551 5151 5511
+           The second digit must be 1, because of 4 Across.
+           Answer: 5151
+       10. 6 Across: Its digits add up to 12, like _145.
+           Candidates: 2145
+           Answer: 2145
+       11. 1 Down: The digits of 6 Across, rearranged, like _42_.
+           Candidates: 1425 5421
+           The first digit must be 3 or 5, because of 1 Across.
+           Answer: 5421
+
+      """
+    expect run_command("-n 4 -g medium -s 19 --junior -k --key-svg key.svg")
+      == CommandResult { stdout: "{sheet}\n{key}" }
+    expect read_file("key.svg")?.contains(">Medium, size 4, seed 19, junior sheet: easy<") == true
+  })
+}
+
+test "a junior key gives both grades even if they're equal" with scenarios {
+  with_tool(() => {
+    sheet = run_command("-n 3 -g medium -s 2 --junior").stdout
+    key = """
+      KEY (size 3, medium, seed 2, junior sheet: medium)
+
+      +-----+-----+-----+
+      |#####|1    |2    |
+      |#####|  6  |  4  |
+      +-----+-----+-----+
+      |3    |     |     |
+      |  2  |  5  |  2  |
+      +-----+-----+-----+
+      |4    |     |#####|
+      |  8  |  9  |#####|
+      +-----+-----+-----+
+
+      Across
+        1. A cube = 64
+        3. Nine times 3 Down = 252
+        4. Its digits add up to 17 = 89
+
+      Down
+        1. Its digits add up to 20 = 659
+        2. 3 Across divided by 6 = 42
+        3. Its digits add up to 10 = 28
+
+      Order of attack
+        1. 1 Across: A cube.
+           Candidates: 27 64
+        2. 4 Across: Its digits add up to 17.
+           Candidates: 89 98
+        3. 3 Down: Its digits add up to 10.
+           Candidates: 19 28 37 46 55 64 73 82 91
+           The last digit must be 8 or 9, because of 4 Across.
+           Keep: 19 28
+        4. 3 Across: Nine times 3 Down.
+           Candidates: 171 252
+        5. 2 Down: 3 Across divided by 6.
+           Candidates: 42
+           Answer: 42
+        6. 3 Across: Go back to its list.
+           Candidates: 171 252
+           The last digit must be 2, because of 2 Down.
+           Answer: 252
+        7. 1 Down: Its digits add up to 20, like _5_.
+           Candidates: 659 758 857 956
+           The first digit must be 2 or 6, because of 1 Across.
+           Answer: 659
+        8. 4 Across: Go back to its list.
+           Candidates: 89 98
+           The last digit must be 9, because of 1 Down.
+           Answer: 89
+
+      """
+    expect run_command("-n 3 -g medium -s 2 --junior -k")
+      == CommandResult { stdout: "{sheet}\n{key}" }
+  })
+}
