@@ -1,11 +1,7 @@
 # Notes
 
 ## Open questions about the spec
-- **What should `--junior` do when a digit sum won't do in place of the old clue?** The new clues can
-  allow a second filling (rule 3), need longer lists than the grade allows (rule 5) or give an answer
-  away (rule 6). That happened for 168 of 480 medium and hard seeds: 12 of 80 at size 3, 25 of 80 at size 5
-  and 52 of 80 at size 8. For now the rules win, and such a seed or file is refused. Some might be saved by
-  letting the program choose some other clue for those entries, but the ticket names just the digit sum.
+None.
 
 ## Rules that must always hold
 1. Every clue is exactly true of the answers in the key.
@@ -27,6 +23,9 @@
 12. A junior sheet is printed only if it keeps all of these rules, with its own clues.
 13. No junior sheet or key mentions triangular or Fibonacci numbers.
 14. A junior sheet has the same grid and answers as the seniors' sheet.
+15. The size, first grade and seed on a key, with `--junior` if it says "junior sheet", print that very
+    key again.
+16. A seed keeps its puzzle and its steps from one version of the program to the next.
 
 ## Other rules that a user would notice
 - To list a candidate is to write down a number that fits a clue and the digits already in the grid,
@@ -57,6 +56,8 @@
 ### Junior sheets
 - A junior sheet has the lowest grade that can finish it, and never a higher one than `--grade`. With
   `--from`, that's hard by default, so the juniors' grade can be higher than the seniors'.
+- A junior key's picture gives its seed and two grades on a line under the title, and not beside it.
+  A file's junior key gives only the junior sheet's grade.
 - A fresh seed is always one that has a junior sheet. Any others that were drawn aren't reported.
 - A sheet whose grade drops keeps its other clues, so an easy one may have a digit product, say.
 

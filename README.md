@@ -114,9 +114,15 @@ reasons above:
 
 So make the juniors' sheet first. Without `--seed` or `--from`, fresh seeds are tried until one has a junior
 sheet, which takes about three times as long at size 8. Only that seed is reported, and it gives the
-seniors' sheet when you leave out `--junior`. Keep the `--grade` that you first gave: the junior key may
-show a lower one, which makes a different puzzle from the same seed. To keep a puzzle that's refused,
-edit its clues and use `--from`.
+seniors' sheet when you leave out `--junior`. To keep a puzzle that's refused, edit its clues and use
+`--from`.
+
+If any clue of a seed's puzzle was reworded, the key gives the grade that made the puzzle, and then the
+junior sheet's own. So does each sheet of its picture.
+
+    KEY (size 4, medium, seed 19, junior sheet: easy)
+
+`-n 4 -g medium -s 19 --junior -k` prints that key again, and without `--junior` it prints the seniors'.
 
 With `--from`, the file is first checked as it's written. `--grade` is `hard` by default there, so
 the juniors' grade can come out higher than the seniors'. Give `--grade` to rule that out.
@@ -185,6 +191,7 @@ tested:**
   with trying every step over and over.
 - That the command passes on the size, grade and seed that you give, that `--junior` rewords the puzzle
   that they make, and that a junior sheet's grade is no higher than `--grade`.
+- That the size, first grade and seed on a key, with `--junior` if it says "junior sheet", print it again.
 - The numbering of the grid, against a plain version on random patterns of blocks.
 - That the text shows the puzzle that was checked, and that the key's explanations are true. An
   independent contestant (src/contestant.tests) reads the printed page, finds all its fillings, and

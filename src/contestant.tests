@@ -2,6 +2,7 @@
 // and work out what each clue means in their own way, with none of the program's code.
 import ./decoys
 import ./drawing
+import ./explain { Origin }
 import ./grades { Grade }
 import ./puzzle { Puzzle }
 import ./setter
@@ -441,7 +442,7 @@ pub fn first_lists(questions: [Question]) -> Lists {
 
 fn sit_the_contest(side: Int, grade: Grade, seed: Int) {
   made = setter.make(side, grade, seed)
-  (questions, answers) = solve_and_follow_key(made, side, grade, seed)
+  (questions, answers) = solve_and_follow_key(made, side, grade, :seed(seed))
   expect_nothing_given_away(made, questions, answers)
   expect_house_style(questions, answers, grade)
 }
@@ -450,11 +451,11 @@ pub fn solve_and_follow_key(
   made: Puzzle,
   side: Int,
   grade: Grade,
-  seed: Int?,
+  origin: Origin,
 ) -> (List<Question>, Answers) {
   sheet = text_sheet.puzzle_text(made)
   questions = read_questions(sheet)
-  key = text_sheet.key_text(made, seed)
+  key = text_sheet.key_text(made, origin)
   answers = key_answers(key, questions)
   lists = first_lists(questions)
   for question in questions {
@@ -477,7 +478,7 @@ pub fn solve_and_follow_key(
   }
 
   // In the key's picture, the small number in each square is the step that settles it.
-  page = drawing.read(svg_key.picture(made, seed))
+  page = drawing.read(svg_key.picture(made, origin))
   boxes = transcript.squares(page)
   for (row, column), penciled in paper.grid {
     expect transcript.thirds(page, boxes[row][column])[2] == "{penciled.step}"

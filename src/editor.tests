@@ -107,7 +107,7 @@ fn expect_due_verdict(made: Puzzle, highest: Grade, edit rng: random.Rng) -> Tex
   }
 
   expect accepted.grade.name == due
-  (printed, _) = contestant.solve_and_follow_key(accepted, made.shape.side, accepted.grade, none)
+  (printed, _) = contestant.solve_and_follow_key(accepted, made.shape.side, accepted.grade, :file)
   expect printed == questions
   due
 }

@@ -1,4 +1,5 @@
 // Puts a puzzle's instructions and its steps into words, for both the text and the pictures.
+import ./grades { Grade }
 import ./grid { Grid, Square }
 import ./numbers { Digit, Number }
 import ./puzzle { Puzzle }
@@ -13,9 +14,17 @@ pub fn grade_note(made: Puzzle) -> Text {
   "{made.grade.title}: you never need to list more than {made.grade.limit} candidates at a time."
 }
 
-// Says where a puzzle came from. One with no seed was read from a file.
-pub fn origin(seed: Int?) -> Text {
-  if seed is some(number) { "seed {number}" } else { "from a file" }
+// Where a puzzle came from. A seed's junior sheet has a grade of its own, so it takes the seniors'
+// grade to make it again.
+pub type Origin = file | seed(Int) | reworded(seed: Int, seniors: Grade)
+
+// Returns the grade that a key gives first, and the words that end its heading.
+pub fn Origin.heading(self, made: Puzzle) -> (Grade, Text) {
+  match self {
+    :file => (made.grade, "from a file")
+    :seed(seed) => (made.grade, "seed {seed}")
+    :reworded(seed, seniors) => (seniors, "seed {seed}, junior sheet: {made.grade.name}")
+  }
 }
 
 // Says where the step's candidates come from.

@@ -1,5 +1,6 @@
 import ./contestant
 import ./editor
+import ./explain { Origin }
 import ./puzzle_file
 import ./setter
 import ./text_sheet
@@ -14,7 +15,7 @@ fn verdict(senior: Puzzle, highest: Grade) -> Text {
 // The organizer rewords the seniors' printed page by hand, from their key.
 fn reworded_by_hand(senior: Puzzle) -> Text {
   var page = text_sheet.puzzle_text(senior)
-  for line in text_sheet.key_text(senior, none).lines() {
+  for line in text_sheet.key_text(senior, :file).lines() {
     (printed, some(answer)) = line.cut_text(" number = ") else continue
     (before, some(after)) = page.cut_text("{printed} number\n") else panic("it's on the page")
     total = answer.bytes.sum(byte => Int(byte) - 48)
@@ -41,16 +42,17 @@ fn expect_due_sheet(side: Int, grade: Grade, seed: Int) -> Text {
   }
 
   expect made.grade.name == due
-  (printed, answers) = contestant.solve_and_follow_key(made, side, made.grade, seed)
+  origin = Origin.reworded(seed, grade)
+  (printed, answers) = contestant.solve_and_follow_key(made, side, made.grade, origin)
   expect printed == questions
   expect answers == contestant.key_answers(
-    text_sheet.key_text(senior, seed),
+    text_sheet.key_text(senior, :seed(seed)),
     contestant.read_questions(text_sheet.puzzle_text(senior)),
   )
-  key = text_sheet.key_text(made, seed).lower_ascii()
+  key = text_sheet.key_text(made, origin).lower_ascii()
   expect not key.contains("triangular") and not key.contains("fibonacci")
   transcript.expect_puzzle_matches_text(made)
-  _ = transcript.expect_key_matches_text(made, seed)
+  _ = transcript.expect_key_matches_text(made, origin)
   due
 }
 

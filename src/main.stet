@@ -3,6 +3,7 @@ import cli
 import io
 import system
 import unix { Stderr }
+import ./explain { Origin }
 import ./grades { Grade }
 import ./grid { Side }
 import ./grid_reader { BadLine }
@@ -88,31 +89,33 @@ fn run(options: Options) -> u8 {
 
   source = options.from else {
     if options.junior and options.seed is none { return publish_fresh_junior(options) }
-    seed = options.seed else fresh_seed()
-    return publish(from_seed(seed, options), seed, options)
+    (made, origin) = from_seed(options.seed else fresh_seed(), options)
+    return publish(made, origin, options)
   }
 
   if would_replace(options, source.path()) {
     return cli.report(cli.invalid("crossnumber", "a picture can't be saved over the --from file"))
   }
 
-  publish(from_file(source.path(), options), none, options)
+  publish(from_file(source.path(), options), :file, options)
 }
 
 // Any seed will do, so one that has no junior sheet is passed over.
 fn publish_fresh_junior(options: Options) -> u8 {
   loop {
     seed = Random.below(fresh_seed_count)
-    made = from_seed(seed, options) catch NoJuniorSheet(_) { continue }
+    (made, origin) = from_seed(seed, options) catch NoJuniorSheet(_) { continue }
     report_seed(seed)
-    return publish(made, seed, options)
+    return publish(made, origin, options)
   }
 }
 
-fn from_seed(seed: Int, options: Options) -> Puzzle {
+fn from_seed(seed: Int, options: Options) -> (Puzzle, Origin) {
   grade = options.grade else :medium
-  made = setter.make(options.size else 5, grade, seed)
-  if options.junior { junior.reword(made, grade) } else { made }
+  senior = setter.make(options.size else 5, grade, seed)
+  made = if options.junior { junior.reword(senior, grade) } else { senior }
+  origin: Origin = if made.clues == senior.clues { :seed(seed) } else { :reworded(seed, grade) }
+  (made, origin)
 }
 
 fn from_file(source: Path, options: Options) -> Puzzle {
@@ -123,7 +126,7 @@ fn from_file(source: Path, options: Options) -> Puzzle {
   if options.junior { junior.reword(made, highest) } else { made }
 }
 
-fn publish(made: Puzzle, seed: Int?, options: Options) -> u8 {
+fn publish(made: Puzzle, origin: Origin, options: Options) -> u8 {
   proved require if options.junior { junior.suits_juniors(made.clues) }
 
   var pictures = List<Picture>()
@@ -132,7 +135,7 @@ fn publish(made: Puzzle, seed: Int?, options: Options) -> u8 {
   }
 
   if options.key_svg is some(file) {
-    pictures.push(Picture { path: file.path(), svg: svg_key.picture(made, seed) })
+    pictures.push(Picture { path: file.path(), svg: svg_key.picture(made, origin) })
   }
 
   saving.save_together(pictures) catch failure {
@@ -143,7 +146,7 @@ fn publish(made: Puzzle, seed: Int?, options: Options) -> u8 {
   }
 
   var text = text_sheet.puzzle_text(made)
-  if options.key { text += "\n" + text_sheet.key_text(made, seed) }
+  if options.key { text += "\n" + text_sheet.key_text(made, origin) }
   io.with_stdout(add => add(text))
   0
 }

@@ -15,7 +15,7 @@ test "the puzzle is printed, and the key only on request" with scenarios {
   with_tool(() => {
     expect run_command("--size 3 --grade hard --seed 5") == CommandResult { stdout: puzzle }
     expect run_command("-n 3 -g hard -s 5 --key")
-      == CommandResult { stdout: "{puzzle}\n{text_sheet.key_text(made, 5)}" }
+      == CommandResult { stdout: "{puzzle}\n{text_sheet.key_text(made, :seed(5))}" }
   })
 }
 
@@ -39,7 +39,7 @@ test "both pictures are saved" with scenarios {
   with_tool(() => {
     expect run_command("-n 3 -s 5 --svg puzzle.svg --key-svg key.svg").exit_code == 0
     expect read_file("puzzle.svg") == svg_puzzle.picture(setter.make(3, :medium, 5))
-    expect read_file("key.svg") == svg_key.picture(setter.make(3, :medium, 5), 5)
+    expect read_file("key.svg") == svg_key.picture(setter.make(3, :medium, 5), :seed(5))
   })
 }
 
@@ -118,7 +118,7 @@ test "whatever is wrong with either picture's name, no file is made or changed" 
 
 test "a disk with room for only one picture gets neither" with scenarios {
   made = setter.make(3, :easy, 2)
-  sizes = [svg_puzzle.picture(made).size, svg_key.picture(made, 2).size]
+  sizes = [svg_puzzle.picture(made).size, svg_key.picture(made, :seed(2)).size]
   room = each(0, sizes[0], sizes[1], sizes.sum() - 1)
   with_tool(() => {
     for name in ["puzzle.svg", "key.svg"] { write_file(name, "") }
@@ -156,10 +156,11 @@ test "each output has just what it should, whichever others are asked for" with 
     outcome = run_command(command)
     seed = if has_seed { 5 } else { reported_seed(outcome) }
     made = setter.make(3, :easy, seed)
-    key = if has_key { "\n{text_sheet.key_text(made, seed)}" } else { "" }
+    key = if has_key { "\n{text_sheet.key_text(made, :seed(seed))}" } else { "" }
     expect outcome.exit_code == 0 and outcome.stdout == text_sheet.puzzle_text(made) + key
     expect read_file("puzzle.svg") == if has_svg { svg_puzzle.picture(made) } else { none }
-    expect read_file("key.svg") == if has_key_svg { svg_key.picture(made, seed) } else { none }
+    expect read_file("key.svg")
+      == if has_key_svg { svg_key.picture(made, :seed(seed)) } else { none }
   })
 }
 
@@ -907,9 +908,11 @@ test "a fresh seed always has a junior sheet, and is the only one reported" with
     for _ in 0..30 {
       outcome = run_command("-n 3 -g hard -k --junior")
       seed = reported_seed(outcome)
-      made = junior.reword(setter.make(3, :hard, seed), :hard)
+      senior = setter.make(3, :hard, seed)
+      made = junior.reword(senior, :hard)
+      origin: Origin = if made == senior { :seed(seed) } else { :reworded(seed, :hard) }
       expect outcome.exit_code == 0
-      expect outcome.stdout == "{text_sheet.puzzle_text(made)}\n{text_sheet.key_text(made, seed)}"
+      expect outcome.stdout == "{text_sheet.puzzle_text(made)}\n{text_sheet.key_text(made, origin)}"
       seeds.add(seed)
     }
 

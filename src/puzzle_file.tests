@@ -30,7 +30,7 @@ fn fault_in(text: Str) -> Text {
 
 test "a printed puzzle reads back as its grid and clues, with or without its key" {
   made = setter.make(each(3, 5), each(Grade.all), 3)
-  text = text_sheet.puzzle_text(made) + each("", "\n{text_sheet.key_text(made, 3)}")
+  text = text_sheet.puzzle_text(made) + each("", "\n{text_sheet.key_text(made, :seed(3))}")
   expect read(text) == Proposal { shape: made.shape, clues: made.clues }
 }
 

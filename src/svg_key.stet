@@ -1,7 +1,7 @@
 // The organizer's sheets: the filled grid, the answers, and an order of attack.
 import markup
 import unicode/wrapping
-import ./explain
+import ./explain { Origin }
 import ./grid { Grid, Square }
 import ./numbers { Number }
 import ./puzzle { Puzzle }
@@ -10,9 +10,8 @@ import ./svg_page { Block, accent, column_width, faint, gap, ink, note, stacked 
 import ./worksheet { Step }
 
 const key_title = "Cross-Number Key"
-const room = svg_page.text_height - svg_page.masthead_height
 
-pub fn picture(made: Puzzle, seed: Int?) -> Text {
+pub fn picture(made: Puzzle, origin: Origin) -> Text {
   clues = stacked([gap(24), svg_page.clue_columns(made, entry => "{entry.read(made.solution)}")])
   heading = stacked([
     gap(24),
@@ -22,16 +21,32 @@ pub fn picture(made: Puzzle, seed: Int?) -> Text {
   ])
 
   steps = List.filled_by(made.steps.size, at => step_block(at + 1, made.steps[at], made.shape))
+  head = sheet_head(made, origin)
+  room = svg_page.text_height - head.height
   laid = sheets.lay_out([filled_grid(made), clues], heading, steps, room)
-  corner = "{made.grade.title}, size {made.shape.side}, {explain.origin(seed)}"
   svg_page.document(
     key_title,
-    List.filled_by(laid.size, at => page(laid[at], corner, "Sheet {at + 1} of {laid.size}")),
+    List.filled_by(laid.size, at => page(laid[at], head, "Sheet {at + 1} of {laid.size}")),
   )
 }
 
-fn page(sheet: Sheet, corner: Str, place: Str) -> Block {
-  claim if sheet.fits(room) { result.height <= svg_page.text_height }
+// What every sheet starts with.
+fn sheet_head(made: Puzzle, origin: Origin) -> Block {
+  (grade, source) = origin.heading(made)
+  words = "{grade.title}, size {made.shape.side}, {source}"
+  if origin is not :reworded(_, _) { return svg_page.masthead(key_title, words) }
+
+  // With two grades and a long seed, the words would run into the title.
+  under_rule = Block {
+    height: 22,
+    markup: "<text x='{svg_page.text_width}' y='8' text-anchor='end' font-size='14' fill='{accent}'>{words}</text>",
+  }
+
+  stacked([svg_page.masthead(key_title, ""), under_rule])
+}
+
+fn page(sheet: Sheet, head: Block, place: Str) -> Block {
+  claim if sheet.fits(svg_page.text_height - head.height) { result.height <= svg_page.text_height }
 
   above_corner = Block {
     height: 0,
@@ -40,7 +55,7 @@ fn page(sheet: Sheet, corner: Str, place: Str) -> Block {
 
   stacked([
     above_corner,
-    svg_page.masthead(key_title, corner),
+    head,
     stacked(sheet.top),
     svg_page.side_by_side(stacked(sheet.left), stacked(sheet.right)),
   ])

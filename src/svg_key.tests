@@ -5,7 +5,7 @@ import ./setter
 import ./grades { Grade }
 
 test "the key shows each digit with its step, the answers, and the steps in order" {
-  shown = texts_in(picture(ring_puzzle(), 9)).join("|")
+  shown = texts_in(picture(ring_puzzle(), :seed(9))).join("|")
   expect shown.starts_with("Sheet 1 of 1|Cross-Number Key|Easy, size 3, seed 9|")
 
   // Each square has its digit, its step, and then its label if it has one.
@@ -16,8 +16,9 @@ test "the key shows each digit with its step, the answers, and the steps in orde
 }
 
 test "just the candidates that a step drops are struck out" {
-  struck =
-    picture(ring_puzzle(), 9).split_text("</text><path").map(piece => "{piece.last_bytes(3)}")
+  struck = picture(ring_puzzle(), :seed(9))
+    .split_text("</text><path")
+    .map(piece => "{piece.last_bytes(3)}")
   expect struck[..struck.size - 1] == ["128", "512", "729", "324", "690"]
 }
 

@@ -62,11 +62,9 @@ pub fn document(title: Str, pages: [Block]) -> Text {
     """
 }
 
-pub const masthead_height = 52
-
 pub fn masthead(title: Str, corner: Str) -> Block {
   Block {
-    height: masthead_height,
+    height: 52,
     markup: """
       <text y="28" font-family="Georgia, serif" font-size="32" font-weight="bold">{title}</text>
       <text x="{text_width}" y="28" text-anchor="end" font-size="14" fill="{accent}">{corner}</text>

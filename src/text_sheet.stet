@@ -1,5 +1,5 @@
 // The puzzle and its key as plain text.
-import ./explain
+import ./explain { Origin }
 import ./grid { Direction, Grid, Square }
 import ./puzzle { Puzzle }
 
@@ -12,8 +12,9 @@ pub fn puzzle_text(made: Puzzle) -> Text {
   lines.join("\n") + "\n"
 }
 
-pub fn key_text(made: Puzzle, seed: Int?) -> Text {
-  title = "KEY (size {made.shape.side}, {made.grade.name}, {explain.origin(seed)})"
+pub fn key_text(made: Puzzle, origin: Origin) -> Text {
+  (grade, source) = origin.heading(made)
+  title = "KEY (size {made.shape.side}, {grade.name}, {source})"
   var lines: List<Text> = [title, ""]
   lines += grid_lines(made.shape, square => "{made.solution[square]}")
   lines += clue_lines(made, entry => " = {entry.read(made.solution)}")

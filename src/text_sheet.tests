@@ -31,7 +31,7 @@ test "the puzzle has the grid and the clues, but no answers" {
 }
 
 test "the key has the answers, and explains each step" {
-  expect key_text(ring_puzzle(), 9) == """
+  expect key_text(ring_puzzle(), :seed(9)) == """
     KEY (size 3, easy, seed 9)
 
     +-----+-----+-----+

@@ -1,6 +1,7 @@
 // Copies a picture out as text, going only by where things are on the page. If that gives the
 // printed text, then all that the contestant's tests show of the text holds for the picture too.
 import ./drawing { Drawing, Point, Rect, Writing }
+import ./explain { Origin }
 import ./grades { Grade }
 import ./puzzle { Puzzle }
 import ./puzzle_file
@@ -164,12 +165,18 @@ pub fn expect_puzzle_matches_text(made: Puzzle) {
 }
 
 // Reads the sheets one at a time, as if they'd been printed, and returns them.
-pub fn expect_key_matches_text(made: Puzzle, seed: Int?) -> List<Drawing> {
-  origin = if seed is some(number) { "seed {number}" } else { "from a file" }
-  whole = drawing.read(svg_key.picture(made, seed))
+pub fn expect_key_matches_text(made: Puzzle, origin: Origin) -> List<Drawing> {
+  grade = if origin is :reworded(_, seniors) { seniors } else { made.grade }
+  source: Text = match origin {
+    :file => "from a file"
+    :seed(seed) => "seed {seed}"
+    :reworded(seed, _) => "seed {seed}, junior sheet: {made.grade.name}"
+  }
+
+  whole = drawing.read(svg_key.picture(made, origin))
   whole.expect_a4_paper()
   sheets = whole.sheets()
-  var lines: List<Text> = ["KEY (size {made.shape.side}, {made.grade.name}, {origin})", ""]
+  var lines: List<Text> = ["KEY (size {made.shape.side}, {grade.name}, {source})", ""]
   lines += grid_lines(sheets[0])
   for at, sheet in sheets {
     sheet.expect_legible()
@@ -177,7 +184,7 @@ pub fn expect_key_matches_text(made: Puzzle, seed: Int?) -> List<Drawing> {
     expect words_of(head) == [
       "Sheet {at + 1} of {sheets.size}",
       "Cross-Number Key",
-      "{made.grade.title}, size {made.shape.side}, {origin}",
+      "{grade.title}, size {made.shape.side}, {source}",
     ]
 
     expect sheet.writings.size > head.size
@@ -195,7 +202,7 @@ pub fn expect_key_matches_text(made: Puzzle, seed: Int?) -> List<Drawing> {
     }
   }
 
-  expect lines.join("\n") + "\n" == text_sheet.key_text(made, seed)
+  expect lines.join("\n") + "\n" == text_sheet.key_text(made, origin)
   sheets
 }
 
@@ -205,28 +212,30 @@ test "the pictures have the same grids, clues and steps as the text" {
     each((3, Grade.hard), (4, :medium), (5, :hard), (6, :medium), (7, :easy), (8, :easy))
   made = setter.make(side, grade, 2)
   expect_puzzle_matches_text(made)
-  _ = expect_key_matches_text(made, 2)
+  _ = expect_key_matches_text(made, :seed(2))
 }
 
 test "the same goes for any seed" (seed: Int, grade: Grade) {
   set_time_limit(120s)
   made = setter.make(3, grade, seed)
   expect_puzzle_matches_text(made)
-  _ = expect_key_matches_text(made, seed)
+  _ = expect_key_matches_text(made, :seed(seed))
 }
 
-test "the longest seed fits beside the key's title" {
-  _ = expect_key_matches_text(setter.make(3, :medium, Int.min_value()), Int.min_value())
+test "the longest seed fits on each sheet, even with two grades" {
+  seed = Int.min_value()
+  origin = each(Origin.seed(seed), :reworded(seed, :medium))
+  _ = expect_key_matches_text(setter.make(3, :medium, seed), origin)
 }
 
 test "a long key runs on over several sheets" {
   set_time_limit(120s)
-  expect expect_key_matches_text(setter.make(6, :hard, 1), 1).size > 1
+  expect expect_key_matches_text(setter.make(6, :hard, 1), :seed(1)).size > 1
 }
 
 test "clues that don't fit under the key's grid go to the second sheet" {
   set_time_limit(120s)
-  sheets = expect_key_matches_text(setter.make(8, :easy, 9055), 9055)
+  sheets = expect_key_matches_text(setter.make(8, :easy, 9055), :seed(9055))
   expect sheets.map(sheet => words_of(sheet.writings).has("Down"))[..2] == [false, true]
 }
 
@@ -238,5 +247,5 @@ test "a file with more clues and steps than the setter gives still fits on its s
   made = vetting.vet(proposal.shape, proposal.clues, :hard)
   expect made.clues.count(clue => clue.entry.direction is :across) == 22 and made.steps.size > 100
   expect_puzzle_matches_text(made)
-  _ = expect_key_matches_text(made, none)
+  _ = expect_key_matches_text(made, :file)
 }

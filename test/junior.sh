@@ -12,8 +12,12 @@ for grade in medium hard; do
   test "$(cat junior page.svg key.svg | grep -Eic 'triangular|Fibonacci')" = 0
   test "$(filled junior)" = "$(filled senior)"
 
+  heading="size 8, seed 1, junior sheet: "
+  grep -q "^KEY (size 8, $grade, seed 1, junior sheet: " junior
+  test "$(grep -ic ">$grade, $heading" key.svg)" = "$(grep -c '>Sheet [0-9]* of' key.svg)"
+
   # The seniors' file gives the same junior sheet, which also comes back unchanged from a file.
-  sed 's/seed 1/from a file/' junior > expected
+  sed -E 's/[a-z]+, seed 1, junior sheet: ([a-z]+)/\1, from a file/' junior > expected
   "$PROGRAM" --from senior -k --junior | cmp - expected
   "$PROGRAM" --from junior -k | cmp - expected
 done
