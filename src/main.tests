@@ -1107,3 +1107,33 @@ test "so does a junior key of several sheets, or with the longest of seeds" with
     expect read_file("key.svg")?.contains(heading) == true
   })
 }
+
+// Its only filling has 243 for both 1 Across and 1 Down.
+const twin_answers = """
+  ...
+  .#.
+  .##
+
+  Across
+  1. The digits of 1 Down, rearranged
+
+  Down
+  1. A power of 3
+  2. A power of 2
+
+  """
+
+test "a file that calls an answer a rearrangement of an equal one is refused" with scenarios {
+  reason = "1 Across is the same as 1 Down, not rearranged"
+  with_tool(() => expect_refusal(twin_answers, each("", "--junior"), 3, reason))
+}
+
+test "an answer may be a multiple or a factor of an equal one" with scenarios {
+  wording = each("A factor of 1 Down", "A multiple of 1 Down")
+  with_tool(() => {
+    write_file("round1.txt", twin_answers.replace("The digits of 1 Down, rearranged", wording))
+    outcome = run_command("--from round1.txt -k")
+    expect outcome.exit_code == 0 and outcome.stdout.contains("\nEasy: ")
+    expect outcome.stdout.contains("{wording} = 243\n") and outcome.stdout.contains("of 3 = 243\n")
+  })
+}
