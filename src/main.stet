@@ -33,6 +33,12 @@ Options is cli.Cli {
   size as "-n --size", grade as "-g --grade", seed as "-s --seed", key as "-k --key"
 }
 
+// Nothing that's printed or drawn calls an answer a rearrangement of an equal one.
+claim before text_sheet.puzzle_text(made) { made.rearranges_truly() }
+claim before text_sheet.key_text(made, _) { made.rearranges_truly() }
+claim before svg_puzzle.picture(made) { made.rearranges_truly() }
+claim before svg_key.picture(made, _) { made.rearranges_truly() }
+
 const fresh_seed_count = 1_000_000_000
 
 fn fresh_seed() -> Int {

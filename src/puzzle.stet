@@ -49,6 +49,15 @@ pub spec fn works(filling: Filling, clues: [Clue]) -> Bool {
   every clue in clues { clue.is_true_of(filling) and filling[clue.entry.first] != 0 }
 }
 
+// `works` counts a number as its own rearrangement, but a contestant needn't.
+pub spec fn Puzzle.rearranges_truly(self) -> Bool {
+  every clue in @clues {
+    if clue.rule is :linked(:rearranged, other) {
+      clue.entry.read(@solution) != other.read(@solution)
+    }
+  }
+}
+
 pub spec fn needs_crossings(clues: [Clue], solution: Filling) -> Bool {
   every clue in clues {
     any decoy: Decoy {
