@@ -26,6 +26,7 @@ None.
 15. The size, first grade and seed on a key, with `--junior` if it says "junior sheet", print that very
     key again.
 16. A seed keeps its puzzle and its steps from one version of the program to the next.
+17. No printed puzzle calls an answer a rearrangement of an equal answer.
 
 ## Other rules that a user would notice
 - To list a candidate is to write down a number that fits a clue and the digits already in the grid,
@@ -38,8 +39,7 @@ None.
   and the step's pattern shows only those. So `1_11` lists all 18 like `1___`, and the other digits
   then strike candidates out, as any crossing does. A list that was started another way may still be
   narrowed by that clue, by testing each of its candidates.
-- A number counts as a multiple, a factor and a rearrangement of itself. The filling is unique even on
-  that wide reading.
+- The filling is unique even if a number counts as a multiple, a factor and a rearrangement of itself.
 - The key may use a clue backward, to narrow an entry that the clue mentions.
 - The key stops once every square is known, so a clue may go unused and serve as a check. That
   happens in about one puzzle in four.

@@ -90,6 +90,10 @@ with 1. A puzzle that breaks a rule exits with 3, and gives the first of these t
 | `more than one filling works: 1 Across can be 225 or 275` | One entry, and two answers that it has in fillings that work. |
 | `the clues give away 7 Across` | The first entry that's settled without the crossings. |
 | `lists of 6 can't finish it: 3 Across, 4 Down` | Each entry with an open square when no step gets further. |
+| `1 Across is the same as 1 Down, not rearranged` | The first entry, Across before Down, whose clue calls it a rearrangement of an equal answer. |
+
+The other reasons, and the key's lists, count a number as its own rearrangement. A number may be its own
+multiple or factor, or itself written backward.
 
 It may instead exit with 3 and `too hard to check`, once its searches have looked at 1,000,000,000
 numbers. That count is the same on every machine, and took three to seven seconds on the one that it was
@@ -124,8 +128,9 @@ junior sheet's own. So does each sheet of its picture.
 
 `-n 4 -g medium -s 19 --junior -k` prints that key again, and without `--junior` it prints the seniors'.
 
-With `--from`, the file is first checked as it's written. `--grade` is `hard` by default there, so
-the juniors' grade can come out higher than the seniors'. Give `--grade` to rule that out.
+With `--from`, the file is first checked as it's written, except that `not rearranged` comes last of all.
+`--grade` is `hard` by default there, so the juniors' grade can come out higher than the seniors'. Give
+`--grade` to rule that out.
 
 ## How sure it is
 
@@ -149,12 +154,14 @@ as a reader would before anything is printed. It does so again for a junior shee
 - Every entry has a clue, every clue is true, and no entry begins with zero.
 - The first step uses a clue that mentions no other entry.
 - Without the crossings, the clues leave every entry at least two answers.
+- No clue that's printed or drawn calls an answer a rearrangement of an equal one.
 
 **Proved,** of a grid and clues that have been read from a file (src/vetting.stet):
 - If they're accepted, the puzzle has just that grid and those clues, and no higher grade than you allow.
 - If it says `no filling works`, none does.
 - If it says `the clues give away` or `can't finish it`, no second filling works.
 - An entry that's said to be given away has no other answer that fits the clues without the crossings.
+- If it says `not rearranged`, the two entries are equal in the only filling, and that's the first such clue.
 
 **Checked on every refusal,** with a proof that the check can't be skipped:
 - For `more than one filling works`, each of the two answers is in a filling that works.

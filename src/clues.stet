@@ -2,6 +2,7 @@
 //
 // Where a reader could take a clue in two ways, the wider one is used here: a number is a multiple,
 // a factor and a rearrangement of itself. So a filling that's unique here is unique either way.
+// But a puzzle whose filling needs a number to be its own rearrangement isn't printed.
 import ./grid { Entry, Filling }
 import ./numbers { Number }
 

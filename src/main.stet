@@ -8,7 +8,7 @@ import ./grades { Grade }
 import ./grid { Side }
 import ./grid_reader { BadLine }
 import ./junior { NoJuniorSheet }
-import ./puzzle { Puzzle }
+import ./puzzle { Puzzle, rearrange_truly }
 import ./puzzle_file { MissingClue }
 import ./saving { Picture }
 import ./setter
@@ -34,10 +34,10 @@ Options is cli.Cli {
 }
 
 // Nothing that's printed or drawn calls an answer a rearrangement of an equal one.
-claim before text_sheet.puzzle_text(made) { made.rearranges_truly() }
-claim before text_sheet.key_text(made, _) { made.rearranges_truly() }
-claim before svg_puzzle.picture(made) { made.rearranges_truly() }
-claim before svg_key.picture(made, _) { made.rearranges_truly() }
+claim before text_sheet.puzzle_text(made) { rearrange_truly(made.clues, made.solution) }
+claim before text_sheet.key_text(made, _) { rearrange_truly(made.clues, made.solution) }
+claim before svg_puzzle.picture(made) { rearrange_truly(made.clues, made.solution) }
+claim before svg_key.picture(made, _) { rearrange_truly(made.clues, made.solution) }
 
 const fresh_seed_count = 1_000_000_000
 
@@ -134,6 +134,8 @@ fn from_file(source: Path, options: Options) -> Puzzle {
 
 fn publish(made: Puzzle, origin: Origin, options: Options) -> u8 {
   proved require if options.junior { junior.suits_juniors(made.clues) }
+
+  vetting.check_rearrangements(made)
 
   var pictures = List<Picture>()
   if options.svg is some(file) {

@@ -50,10 +50,10 @@ pub spec fn works(filling: Filling, clues: [Clue]) -> Bool {
 }
 
 // `works` counts a number as its own rearrangement, but a contestant needn't.
-pub spec fn Puzzle.rearranges_truly(self) -> Bool {
-  every clue in @clues {
+pub spec fn rearrange_truly(clues: [Clue], solution: Filling) -> Bool {
+  every clue in clues {
     if clue.rule is :linked(:rearranged, other) {
-      clue.entry.read(@solution) != other.read(@solution)
+      clue.entry.read(solution) != other.read(solution)
     }
   }
 }

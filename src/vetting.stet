@@ -18,6 +18,7 @@ pub type Refusal =
   | given_away(Entry)
   | unfinished(Grade, List<Entry>)
   | too_hard
+  | not_rearranged(Entry, Entry)
 
 pub fn Refusal.reason(self) -> Text {
   match self {
@@ -28,6 +29,7 @@ pub fn Refusal.reason(self) -> Text {
     :unfinished(grade, open) =>
       "lists of {grade.limit} can't finish it: {open.map(entry => entry.name()).join(", ")}"
     :too_hard => "too hard to check"
+    :not_rearranged(entry, other) => "{entry.name()} is the same as {other.name()}, not rearranged"
   }
 }
 
@@ -45,6 +47,9 @@ pub spec fn Refusal.is_true_of(self, clues: [Clue]) -> Bool {
       is_only_filling(solution, clues) and needs_crossings(clues, solution)
     }
     :too_hard => true
+    :not_rearranged(entry, other) => any solution: Filling {
+      is_only_filling(solution, clues) and is_first_not_rearranged(entry, other, clues, solution)
+    }
   }
 }
 
@@ -64,6 +69,19 @@ spec fn is_first_given_away(entry: Entry, clues: [Clue], solution: Filling) -> B
   not has_decoy(entry, clues, solution) and any at in 0..clues.size {
     clues[at].entry == entry
       and every earlier in clues[..at] { has_decoy(earlier.entry, clues, solution) }
+  }
+}
+
+spec fn is_first_not_rearranged(
+  entry: Entry,
+  other: Entry,
+  clues: [Clue],
+  solution: Filling,
+) -> Bool {
+  entry.read(solution) == other.read(solution) and any at in 0..clues.size {
+    clues[at].entry == entry
+      and clues[at].rule == :linked(:rearranged, other)
+      and puzzle.rearrange_truly(clues[..at], solution)
   }
 }
 
@@ -111,6 +129,20 @@ pub fn vet(shape: Grid, clues: [Clue], highest: Grade, limit: Int = search_limit
   moves = attack.essential_moves(reached, clues, grade.limit)
   Puzzle.checked(shape, grade, clues, solution, moves, found) catch flaw {
     panic("every rule has been tested: {flaw.name}")
+  }
+}
+
+// Fails if a clue calls an answer a rearrangement of an equal one. Every other refusal comes first,
+// even a junior sheet's, so this is apart from `vet`.
+pub fn check_rearrangements(made: Puzzle) {
+  claim succeeds == puzzle.rearrange_truly(made.clues, made.solution)
+  claim if fails Refusal(refusal) { refusal.is_true_of(made.clues) }
+
+  for clue in made.clues {
+    :linked(:rearranged, other) = clue.rule else continue
+    if clue.entry.read(made.solution) == other.read(made.solution) {
+      fail Refusal.not_rearranged(clue.entry, other)
+    }
   }
 }
 
