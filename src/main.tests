@@ -1220,3 +1220,43 @@ test "an answer may be a multiple or a factor of an equal one" with scenarios {
     expect outcome.stdout.contains("{wording} = 243\n") and outcome.stdout.contains("of 3 = 243\n")
   })
 }
+
+const readme_example = """
+  ...
+  .#.
+  .##
+
+  Across
+  1. 2 Down plus 100
+
+  Down
+  1. A cube
+  2. A Fibonacci number
+
+  """
+
+fn expect_read_as_example(text: Str) {
+  write_file("example.txt", readme_example)
+  write_file("round1.txt", text)
+  printed = run_command("--from example.txt").stdout
+  expect printed.contains("\n  1. 2 Down plus 100\n")
+  expect run_command("--from round1.txt") == CommandResult { stdout: printed }
+}
+
+test "a title's underline may be just as wide as the grid" with scenarios {
+  with_tool(() => expect_read_as_example("Cup\n{each("###", "...")}\n\n{readme_example}"))
+}
+
+test "a slip in the grid isn't blamed on a title's underline" with scenarios {
+  (text, reason) = each(
+    (readme_example.replace(".#.", ".#"), "line 5: expected a row of 3 squares, each . or #"),
+    (round_one.replace("|3    |4    |", "|3    |"), "line 14: expected a row of 4 boxes"),
+  )
+
+  with_tool(() => expect_refusal("Round one\n#########\n\n{text}", "", 2, reason))
+}
+
+test "a grid's first row may look like an underline" with scenarios {
+  spaced = readme_example.replace("...\n.#.\n", "Cup\n...\n\n.#.\n\n")
+  with_tool(() => expect_read_as_example(spaced))
+}
