@@ -1,5 +1,5 @@
 import ./grades { Grade }
-import ./helpers { grid_of, ring_clues, ring_rows }
+import ./helpers { grid_of, ring_clues, ring_puzzle, ring_rows }
 import ./setter
 import ./text_sheet
 
@@ -82,4 +82,53 @@ test "a file with no grid is refused" {
 test "a grid below the clues doesn't stand in for a damaged one" {
   expect fault_in("{ring.replace(".#.", ".x.")}\nKEY\n{ring}")
     == "2: expected a row of 3 squares, each . or #"
+}
+
+// Returns the grid and clues that are read, or the fault. Lines are counted from below the title.
+fn reading(text: Str, title: Str = "") -> (Proposal?, Text) {
+  proposal = read("{title}{text}") catch e {
+    return match e {
+      BadLine(bad) => (none, "{bad.number - title.count("\n")}: {bad.reason}")
+      MissingClue(missing) => (none, missing.entry.name())
+    }
+  }
+
+  (proposal, "")
+}
+
+type Width = Int where 1 <= it <= 10
+
+data Title { name: Name, is_dotted: Bool, width: Width, has_note: Bool }
+
+table Name | words: Str {
+  short    | "Cup"
+  numbered | "2027"
+  keyed    | "Key Stage 3"
+  heading  | "Down"
+  foreign  | "Кубок"
+  starred  | "## Round 1 ##"
+}
+
+fn Title.text(self) -> Text {
+  underline = (if @is_dotted { "." } else { "#" }).repeat(@width)
+  "{@name.words}\n{underline}\n\n{if @has_note { "No calculators.\n" } else { "" }}"
+}
+
+// Returns the text with each of its characters in turn left out, mistyped or doubled.
+fn slips(text: Str) -> List<Text> {
+  List.filled_by(text.size, at => at).flat_map(at => {
+    typed: List<Str> = ["", "x", "#", text[at..at + 1].repeat(2)]
+    typed.map(instead => "{text[..at]}{instead}{text[at + 1..]}")
+  })
+}
+
+test "underlined titles change nothing in how a file is read, slips and all" (
+  title: Title,
+  subtitle: Title?,
+  is_boxed: Bool,
+) {
+  set_time_limit(120s)
+  above = title.text() + (subtitle?.text() else "")
+  good: Text = if is_boxed { text_sheet.puzzle_text(ring_puzzle()) } else { ring }
+  for text in [good] + slips(good) { expect reading(text, above) == reading(text) }
 }
