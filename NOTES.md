@@ -1,7 +1,13 @@
 # Notes
 
 ## Open questions about the spec
-None.
+- **Should a slip in a clue turn a grid's first row into an underline?** Take a typed grid whose first row
+  is `...`, straight under a title and with a blank line below it. It's read as a row if the whole file
+  then reads. But with a slip in a clue, the rule makes it an underline, and the file is refused for a
+  missing row. For now the rule is followed, since a row that's really missing looks the same.
+- **Should an underline hide a whole puzzle above it?** If a file has two puzzles with no KEY line between
+  them, and the second has an underlined title, the first is ignored "with all above it", and the second
+  is printed without a warning.
 
 ## Rules that must always hold
 1. Every clue is exactly true of the answers in the key.
@@ -72,8 +78,12 @@ None.
 - No answer relies on being a multiple, a factor or a rearrangement of itself.
 
 ### Reading a file
-- The grid is the first whole square of rows before the clues, so a title may have a line of dots or
-  `#` under it. If there's no such square, the fault is looked for from the first line that's like a grid's.
+- The grid is the first whole square of rows before the clues. If there's no such square, the fault is
+  looked for from the first line that's like a grid's.
+- If the grid and clues can't be read that way, and the file has an underline above its key, it's read
+  again from below the last one. Any fault is the one that's found then.
+- An underline needs words above it: a line with a letter or a digit, in any script, that isn't a row
+  with one wrong mark, like `.x.`. More words may come between the underline and the grid.
 - In a grid of boxes, each row keeps its two lines, and a block has `#` on both. The labels may be
   wrong or missing, but a digit on a square's lower line is refused.
 - An entry that's too long is reported at the line where it starts.

@@ -66,6 +66,9 @@ and `#` for a block:
 
 - Lines above the grid are ignored, and so is everything from a later line that begins with KEY. Blank
   lines, extra spaces, capitals and Windows line ends don't matter.
+- A title may have a line of only `#` or only dots straight under it, if a blank line parts that from the
+  grid. The underline is ignored, with all above it. **Without the blank line,** it may be taken for a row
+  of the grid, or be blamed for a slip in the grid.
 - The grid is square, 3 to 8 a side, and is numbered afresh. It has some entry, entries have 2 to 4
   digits, and every white square is in one. It needn't be symmetric.
 - Each entry has one clue, in any order, and any clue may be used at any grade.
@@ -191,7 +194,7 @@ meaning of each clue as the program has them, and say nothing of what's printed.
 tested:**
 - That the words of each clue say what the program means by it. The arithmetic of primes, digit sums
   and so on is tested on every number up to 9999.
-- That a file is read as it's written, and that an unedited puzzle comes back as it was.
+- That a file is read as it's written, whatever its title, and that an unedited puzzle comes back as it was.
 - That a good file or junior sheet is accepted, at the lowest grade that can finish it. The proofs
   don't rule out a needless `can't finish it` or `too hard to check`, or say which entries are left
   unfinished. src/editor.tests and src/junior.tests compare verdicts with finding every filling, and

@@ -18,6 +18,33 @@ fn Line.is_like_boxes(self) -> Bool { @marks().starts_with("+-") or @marks().sta
 
 const white_or_block = ascii_set(".#")
 
+// As in .x., which has just one wrong mark.
+fn Line.is_mistyped_row(self) -> Bool {
+  marks = @marks().char_list()
+  Side.of(marks.size) is not none and marks.count(mark => mark is not '.' | '#') == 1
+}
+
+// Any byte that isn't ASCII is taken to be part of a letter.
+fn Line.has_words(self) -> Bool {
+  not @is_mistyped_row()
+    and @text.bytes.any(byte => byte.is_letter() or byte.is_digit() or byte > 127)
+}
+
+// Finds a line of only # or only dots that's straight under words, with a blank line somewhere
+// between it and the top of a grid below.
+pub fn last_underline(lines: [Line]) -> Int? {
+  for at in reverse 1..lines.size {
+    (above, line) = (lines[at - 1], lines[at])
+    if not is_run_of(line.marks(), '#') and not is_run_of(line.marks(), '.') { continue }
+    if above.number != line.number - 1 or not above.has_words() { continue }
+    below = lines[at + 1..]
+    top = below.find_where(next => next.is_like_grid() or next.is_mistyped_row()) else continue
+    if below[top].number > line.number + 1 + top { return at }
+  }
+
+  none
+}
+
 // One row of squares, and the line where it starts.
 type Row { line: Line, whites: List<Bool> }
 

@@ -18,6 +18,26 @@ pub fn read(text: Str) -> Proposal {
     }
   }
 
+  // A grid's first row can look just like an underline, so a file that reads as it is has none.
+  read_lines(lines) catch fault {
+    underline = grid_reader.last_underline(above_key(lines)) else fail fault
+    read_lines(lines[underline + 1..])
+  }
+}
+
+// A title may begin with KEY too, so the key is only looked for below a grid and a heading.
+fn above_key(lines: [Line]) -> [Line] {
+  var has_grid = false, has_heading = false
+  for at, line in lines {
+    if has_heading and starts_key(line) { return lines[..at] }
+    if has_grid and is_heading(line) { has_heading = true }
+    if line.is_like_grid() { has_grid = true }
+  }
+
+  lines
+}
+
+fn read_lines(lines: [Line]) -> Proposal {
   top = lines.find_where(line => line.is_like_grid()) else {
     number = (lines.first_where(is_heading) else lines.last())?.number else 1
     fail BadLine { number, reason: "there's no grid above here" }
@@ -31,11 +51,12 @@ pub fn read(text: Str) -> Proposal {
 }
 
 fn is_heading(line: Line) -> Bool { Direction.from_name(line.text) is not none }
+fn starts_key(line: Line) -> Bool { line.text.starts_with("key") }
 
 fn read_clues(lines: [Line], shape: Grid) -> Map<Entry, Clue> {
   var given = Map<Entry, Clue>(), heading: Direction? = none
   for line in lines {
-    if line.text.starts_with("key") { break }
+    if starts_key(line) { break }
     if is_heading(line) {
       heading = Direction.from_name(line.text)
       continue

@@ -132,3 +132,38 @@ test "underlined titles change nothing in how a file is read, slips and all" (
   good: Text = if is_boxed { text_sheet.puzzle_text(ring_puzzle()) } else { ring }
   for text in [good] + slips(good) { expect reading(text, above) == reading(text) }
 }
+
+test "an underline is ignored with all above it" {
+  title = each(
+    "###\nKey Stage 3\n###\n\n",
+    "Cup\n###\nRound one\n\n",
+    "Cup\r\n # # # \r\n \r\n",
+    "A\n...\n\n",
+    "....\n.#\n\nAcross\n1. A draft\n\nCup\n###\n\n",
+  )
+
+  text = ring.replace(".#.", each(".#.", ".#"))
+  expect reading(text, title) == reading(text)
+}
+
+test "a line isn't an underline unless it's of one mark, under words and above a blank line" {
+  title = each("Cup\n###\n", "Cup\n#.#\n\n", "Cup\n\n###\n\n", "===\n###\n\n", "###\n\n")
+  expect reading(ring, title).1 == "3: the grid has to be square, and already has its 3 rows"
+}
+
+test "a row next to a mistyped one isn't an underline" {
+  expect fault_in("Cup\n...\n.x.\n\n...") == "3: expected a row of 3 squares, each . or #"
+  expect fault_in("....\n.x..\n....\n\n....") == "2: expected a row of 4 squares, each . or #"
+}
+
+test "an underline doesn't make up for a missing row, unless the clues then fit the grid" {
+  expect fault_in("Cup\n###\n\n{ring.replace(".#.\n", "")}")
+    == "7: expected a row of 3 squares, each . or #"
+  expect read("Cup\n{ring.replace("\n.#.", "\n\n.#.")}") == read(ring)
+}
+
+test "an underline in the key doesn't hide the puzzle above it" {
+  text = "{each("", "Cup\n###\n\n")}{ring.replace("A square", "A sqare")}"
+  expect fault_in("{text}\nKEY\n###\n\n{ring}") == fault_in(text)
+  expect fault_in(text).ends_with("that isn't one of the wordings for a clue")
+}
