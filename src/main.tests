@@ -1260,3 +1260,15 @@ test "a grid's first row may look like an underline" with scenarios {
   spaced = readme_example.replace("...\n.#.\n", "Cup\n...\n\n.#.\n\n")
   with_tool(() => expect_read_as_example(spaced))
 }
+
+test "a no-break space is as good as an ordinary one" with scenarios {
+  text = each(
+    readme_example.replace("A cube", "A\u{a0}cube"),
+    "...\n.~#~.\n.##\n~\nAcross~\n~~1.~2~Down plus 100\n\nDown\n1. A~cube\n2. A Fibonacci number\n".replace(
+      "~",
+      "\u{a0}",
+    ),
+  )
+
+  with_tool(() => expect_read_as_example(text))
+}
