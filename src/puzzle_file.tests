@@ -167,3 +167,12 @@ test "an underline in the key doesn't hide the puzzle above it" {
   expect fault_in("{text}\nKEY\n###\n\n{ring}") == fault_in(text)
   expect fault_in(text).ends_with("that isn't one of the wordings for a clue")
 }
+
+test "a no-break space anywhere in a file is read as an ordinary one would be" {
+  puzzle: Text = each(ring, text_sheet.puzzle_text(ring_puzzle()))
+  text = "Cup\n###\n\n{puzzle}\nKEY\nNotes"
+  for at in 0..=text.size {
+    (before, after) = (text[..at], text[at..])
+    expect reading("{before}\u{a0}{after}") == reading("{before} {after}")
+  }
+}
