@@ -65,7 +65,7 @@ and `#` for a block:
     2. A Fibonacci number
 
 - Lines above the grid are ignored, and so is everything from a later line that begins with KEY. Blank
-  lines, extra spaces, capitals and Windows line ends don't matter.
+  lines, extra spaces, capitals and Windows line ends don't matter. A no-break space counts as a space.
 - A title may have a line of only `#` or only dots straight under it, if a blank line parts that from the
   grid. The underline is ignored, with all above it. **Without the blank line,** it may be taken for a row
   of the grid, or be blamed for a slip in the grid.

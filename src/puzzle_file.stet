@@ -9,10 +9,12 @@ pub data Proposal { shape: Grid, clues: List<Clue> }
 
 pub data MissingClue { entry: Entry }
 
+const no_break_space = "\u{a0}"
+
 // Fails with a BadLine or a MissingClue.
 pub fn read(text: Str) -> Proposal {
   var lines = List<Line>()
-  for at, line in text.lines() {
+  for at, line in text.replace(no_break_space, " ").lines() {
     if not line.is_blank() {
       lines.push(Line { number: at + 1, text: line.trim().lower_ascii() })
     }
