@@ -194,7 +194,8 @@ meaning of each clue as the program has them, and say nothing of what's printed.
 tested:**
 - That the words of each clue say what the program means by it. The arithmetic of primes, digit sums
   and so on is tested on every number up to 9999.
-- That a file is read as it's written, whatever its title, and that an unedited puzzle comes back as it was.
+- That a file is read as it's written, that a title's underline is ignored, and that an unedited puzzle
+  comes back as it was.
 - That a good file or junior sheet is accepted, at the lowest grade that can finish it. The proofs
   don't rule out a needless `can't finish it` or `too hard to check`, or say which entries are left
   unfinished. src/editor.tests and src/junior.tests compare verdicts with finding every filling, and

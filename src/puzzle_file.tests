@@ -130,7 +130,20 @@ test "underlined titles change nothing in how a file is read, slips and all" (
   set_time_limit(120s)
   above = title.text() + (subtitle?.text() else "")
   good: Text = if is_boxed { text_sheet.puzzle_text(ring_puzzle()) } else { ring }
-  for text in [good] + slips(good) { expect reading(text, above) == reading(text) }
+  for text in [good] + slips(good) {
+    // That makes the grid's first row an underline of the note, which the next test covers.
+    if not above.ends_with("\n\n") and text.starts_with("...\n\n") { continue }
+    expect reading(text, above) == reading(text)
+  }
+}
+
+test "a first row between words and a blank line is a row only if the whole file then reads" {
+  spaced = ring.replace("\n.#.", "\n\n.#.")
+  expect reading(spaced, "Cup\n{each("#", "###", "...")}\n\nNo calculators.\n") == reading(ring)
+
+  too_few_rows = "6: expected a row of 3 squares, each . or #"
+  expect reading(spaced, "Cup\n#\n\nDown\n#\n\nNo calculators.\n").1 == too_few_rows
+  expect reading(spaced.replace("A square", "A sqare"), "Cup\n").1 == too_few_rows
 }
 
 test "an underline is ignored with all above it" {
