@@ -99,8 +99,8 @@ The other reasons, and the key's lists, count a number as its own rearrangement.
 multiple or factor, or itself written backward.
 
 It may instead exit with 3 and `too hard to check`, once its searches have looked at 1,000,000,000
-numbers. That count is the same on every machine, and took three to seven seconds on the one that it was
-tried on. Of over 30,000 puzzles with one or two clues swapped, none reached it, and nearly all took
+numbers. That count is the same on every machine, and reaching it has taken up to 12 seconds on
+test/tangled.txt. Of over 30,000 puzzles with one or two clues swapped, none reached it, and nearly all took
 under a tenth of a second. An unedited puzzle needs next to no searching.
 
 A refusal prints nothing on standard output, and makes or changes no picture.
@@ -134,6 +134,18 @@ junior sheet's own. So does each sheet of its picture.
 With `--from`, the file is first checked as it's written, except that `not rearranged` comes last of all.
 `--grade` is `hard` by default there, so the juniors' grade can come out higher than the seniors'. Give
 `--grade` to rule that out.
+
+## Known limits
+
+- A short list can take many tests to find. The grade counts the candidates that fit, so "A multiple of
+  19, like `__29`" lists five numbers, though a reader may try 90 to find them.
+- A picture that's sent to standard output is printed even if the other goes to a device that then fails,
+  as in `--svg /dev/stdout --key-svg /dev/full`. The run still exits with 1.
+- A slip in a clue can be reported as a missing row. That happens if a typed grid's first row is all dots or
+  all `#`, comes straight under a title, and has a blank line below it. The row is then taken for the
+  title's underline. Put the blank line above the row instead.
+- If a file has two puzzles with no KEY line between them, and the second has an underlined title, the
+  first is ignored, and the second is printed without a warning. Keep one puzzle in each file.
 
 ## How sure it is
 
