@@ -2,6 +2,7 @@
 import file_details
 import server/scenarios { CommandResult, main_host, read_file, run_command, write_file }
 import ./drawing
+import ./samples { expected, readme_example }
 
 fn with_tool(scene: fn()) { scenarios.run(main, autostart: false, scene) }
 
@@ -175,85 +176,7 @@ test "an easy seed keeps its puzzle and its key" with scenarios {
   with_tool(() => {
     outcome = run_command("-n 3 -g easy -s 1 -k")
     expect outcome.exit_code == 0
-    expect outcome.stdout == """
-      CROSS-NUMBER
-
-      Put one digit in each white square, so that every clue is true.
-      No entry begins with zero, and only one filling works.
-      Easy: you never need to list more than 6 candidates at a time.
-
-      +-----+-----+-----+
-      |#####|1    |2    |
-      |#####|     |     |
-      +-----+-----+-----+
-      |3    |     |     |
-      |     |     |     |
-      +-----+-----+-----+
-      |4    |     |#####|
-      |     |     |#####|
-      +-----+-----+-----+
-
-      Across
-        1. A power of 2
-        3. A square
-        4. 1 Down divided by 3
-
-      Down
-        1. Six times 3 Down
-        2. A palindrome
-        3. A square
-
-      KEY (size 3, easy, seed 1)
-
-      +-----+-----+-----+
-      |#####|1    |2    |
-      |#####|  1  |  6  |
-      +-----+-----+-----+
-      |3    |     |     |
-      |  2  |  5  |  6  |
-      +-----+-----+-----+
-      |4    |     |#####|
-      |  5  |  0  |#####|
-      +-----+-----+-----+
-
-      Across
-        1. A power of 2 = 16
-        3. A square = 256
-        4. 1 Down divided by 3 = 50
-
-      Down
-        1. Six times 3 Down = 150
-        2. A palindrome = 66
-        3. A square = 25
-
-      Order of attack
-        1. 1 Across: A power of 2.
-           Candidates: 16 32 64
-        2. 3 Down: A square.
-           Candidates: 16 25 36 49 64 81
-        3. 1 Down: Six times 3 Down.
-           Candidates: 150 216 294 384 486
-           The first digit must be 1, 3 or 6, because of 1 Across.
-           Keep: 150 384
-        4. 4 Across: 1 Down divided by 3.
-           Candidates: 50
-           Answer: 50
-        5. 1 Down: Go back to its list.
-           Candidates: 150 384
-           The last digit must be 0, because of 4 Across.
-           Answer: 150
-        6. 1 Across: Go back to its list.
-           Candidates: 16 32 64
-           The first digit must be 1, because of 1 Down.
-           Answer: 16
-        7. 2 Down: A palindrome, like 6_.
-           Candidates: 66
-           Answer: 66
-        8. 3 Across: A square, like _56.
-           Candidates: 256
-           Answer: 256
-
-      """
+    expect outcome.stdout == expected("3-easy-1-with-key")
   })
 }
 
@@ -266,159 +189,14 @@ test "an easy seed keeps its puzzle, and its pictures replace an older pair" wit
     expect outcome.exit_code == 0
     expect read_file("puzzle.svg")?.contains("<title>Cross-Number</title>") == true
     expect read_file("key.svg")?.contains("Easy, size 6, seed 7") == true
-    expect outcome.stdout == """
-      CROSS-NUMBER
-
-      Put one digit in each white square, so that every clue is true.
-      No entry begins with zero, and only one filling works.
-      Easy: you never need to list more than 6 candidates at a time.
-
-      +-----+-----+-----+-----+-----+-----+
-      |1    |2    |     |#####|3    |4    |
-      |     |     |     |#####|     |     |
-      +-----+-----+-----+-----+-----+-----+
-      |5    |     |#####|6    |     |     |
-      |     |     |#####|     |     |     |
-      +-----+-----+-----+-----+-----+-----+
-      |7    |     |8    |     |#####|#####|
-      |     |     |     |     |#####|#####|
-      +-----+-----+-----+-----+-----+-----+
-      |#####|#####|9    |     |10   |11   |
-      |#####|#####|     |     |     |     |
-      +-----+-----+-----+-----+-----+-----+
-      |12   |13   |     |#####|14   |     |
-      |     |     |     |#####|     |     |
-      +-----+-----+-----+-----+-----+-----+
-      |15   |     |#####|16   |     |     |
-      |     |     |#####|     |     |     |
-      +-----+-----+-----+-----+-----+-----+
-
-      Across
-        1. 12 Across minus 10 Down
-        3. A cube
-        5. 13 Down written backward
-        6. A palindrome
-        7. Its digits add up to 22
-        9. A square
-       12. Its digits add up to 15
-       14. The digit sum of 4 Down
-       15. 1 Down divided by 4
-       16. Six times 3 Across
-
-      Down
-        1. A power of 2
-        2. 8 Down minus 8
-        3. A prime
-        4. A square
-        6. 6 Across plus 3 Down
-        8. A square
-       10. A palindrome
-       11. A palindrome
-       12. 15 Across plus 3 Down
-       13. A multiple of 13
-
-      """
+    expect outcome.stdout == expected("6-easy-7")
   })
 }
 
-// This is what size 4, easy, seed 7 prints.
-const round_one = """
-  CROSS-NUMBER
-
-  Put one digit in each white square, so that every clue is true.
-  No entry begins with zero, and only one filling works.
-  Easy: you never need to list more than 6 candidates at a time.
-
-  +-----+-----+-----+-----+
-  |1    |     |2    |#####|
-  |     |     |     |#####|
-  +-----+-----+-----+-----+
-  |     |#####|3    |4    |
-  |     |#####|     |     |
-  +-----+-----+-----+-----+
-  |5    |6    |#####|     |
-  |     |     |#####|     |
-  +-----+-----+-----+-----+
-  |#####|7    |     |     |
-  |#####|     |     |     |
-  +-----+-----+-----+-----+
-
-  Across
-    1. Its digits add up to 7
-    3. A prime
-    5. A square
-    7. Seven times 6 Down
-
-  Down
-    1. A power of 3
-    2. 5 Across plus 19
-    4. Six times 3 Across
-    6. A cube
-
-  """
-
-const round_one_key = """
-  KEY (size 4, easy, seed 7)
-
-  +-----+-----+-----+-----+
-  |1    |     |2    |#####|
-  |  2  |  0  |  5  |#####|
-  +-----+-----+-----+-----+
-  |     |#####|3    |4    |
-  |  4  |#####|  5  |  3  |
-  +-----+-----+-----+-----+
-  |5    |6    |#####|     |
-  |  3  |  6  |#####|  1  |
-  +-----+-----+-----+-----+
-  |#####|7    |     |     |
-  |#####|  4  |  4  |  8  |
-  +-----+-----+-----+-----+
-
-  Across
-    1. Its digits add up to 7 = 205
-    3. A prime = 53
-    5. A square = 36
-    7. Seven times 6 Down = 448
-
-  Down
-    1. A power of 3 = 243
-    2. 5 Across plus 19 = 55
-    4. Six times 3 Across = 318
-    6. A cube = 64
-
-  Order of attack
-    1. 1 Down: A power of 3.
-       Candidates: 243 729
-    2. 5 Across: A square.
-       Candidates: 16 25 36 49 64 81
-       The first digit must be 3 or 9, because of 1 Down.
-       Answer: 36
-    3. 2 Down: 5 Across plus 19.
-       Candidates: 55
-       Answer: 55
-    4. 6 Down: A cube, like 6_.
-       Candidates: 64
-       Answer: 64
-    5. 7 Across: Seven times 6 Down, like 4__.
-       Candidates: 448
-       Answer: 448
-    6. 1 Down: Go back to its list.
-       Candidates: 243 729
-       The last digit must be 3, because of 5 Across.
-       Answer: 243
-    7. 1 Across: Its digits add up to 7, like 2_5.
-       Candidates: 205
-       Answer: 205
-    8. 3 Across: A prime, like 5_.
-       Candidates: 53 59
-    9. 4 Down: Six times 3 Across, like __8.
-       Candidates: 318
-       Answer: 318
-
-  """
+const round_one = expected("4-easy-7")
 
 test "a printed puzzle and its key come back from a file" with scenarios {
-  printed = "{round_one}\n{round_one_key}"
+  printed = "{round_one}\n{expected("4-easy-7-key")}"
   with_tool(() => {
     expect run_command("-n 4 -g easy -s 7 -k") == CommandResult { stdout: printed }
     write_file("round1.txt", printed)
@@ -428,43 +206,17 @@ test "a printed puzzle and its key come back from a file" with scenarios {
 }
 
 test "a puzzle that's typed afresh is printed and drawn like a made one" with scenarios {
+  carelessly_typed = "Warm-up\n\n{readme_example}"
+    .replace("Across\n1. 2 Down", "ACROSS\n1.  2 down")
+    .replace("Down\n1. A cube\n2. A Fibonacci number", "down\n2. a fibonacci number\n1. A cube")
+    .replace("\n", "\r\n")
   with_tool(() => {
-    write_file(
-      "round1.txt",
-      "Warm-up\r\n\r\n...\r\n.#.\r\n.##\r\n\r\nACROSS\r\n1.  2 down plus 100\r\n\r\n"
-        + "down\r\n2. a fibonacci number\r\n1. A cube\r\n",
-    )
-
+    write_file("round1.txt", carelessly_typed)
     outcome = run_command("--from round1.txt --svg puzzle.svg --key-svg key.svg")
     expect outcome.exit_code == 0 and outcome.stderr == ""
     expect read_file("puzzle.svg")?.contains("2 Down plus 100") == true
     expect read_file("key.svg")?.contains("Easy, size 3, from a file") == true
-    expect outcome.stdout == """
-      CROSS-NUMBER
-
-      Put one digit in each white square, so that every clue is true.
-      No entry begins with zero, and only one filling works.
-      Easy: you never need to list more than 6 candidates at a time.
-
-      +-----+-----+-----+
-      |1    |     |2    |
-      |     |     |     |
-      +-----+-----+-----+
-      |     |#####|     |
-      |     |#####|     |
-      +-----+-----+-----+
-      |     |#####|#####|
-      |     |#####|#####|
-      +-----+-----+-----+
-
-      Across
-        1. 2 Down plus 100
-
-      Down
-        1. A cube
-        2. A Fibonacci number
-
-      """
+    expect outcome.stdout == expected("readme-example")
   })
 }
 
@@ -555,38 +307,8 @@ test "a file that can't be read, or a picture that can't be saved, exits with 1"
   })
 }
 
-// This is what size 3, medium, seed 2 prints.
-const seniors_sheet = """
-  CROSS-NUMBER
-
-  Put one digit in each white square, so that every clue is true.
-  No entry begins with zero, and only one filling works.
-  Medium: you never need to list more than 12 candidates at a time.
-
-  +-----+-----+-----+
-  |#####|1    |2    |
-  |#####|     |     |
-  +-----+-----+-----+
-  |3    |     |     |
-  |     |     |     |
-  +-----+-----+-----+
-  |4    |     |#####|
-  |     |     |#####|
-  +-----+-----+-----+
-
-  Across
-    1. A cube
-    3. Nine times 3 Down
-    4. A Fibonacci number
-
-  Down
-    1. Its digits add up to 20
-    2. 3 Across divided by 6
-    3. A triangular number
-
-  """
-
 test "a junior sheet has digit sums in place of triangular and Fibonacci numbers" with scenarios {
+  seniors_sheet = expected("3-medium-2")
   juniors_sheet = seniors_sheet
     .replace("A Fibonacci number", "Its digits add up to 17")
     .replace("A triangular number", "Its digits add up to 10")
@@ -607,47 +329,7 @@ test "both junior pictures have the new wording" with scenarios {
     }
 
     expect outcome.exit_code == 0 and outcome.stderr == ""
-    expect outcome.stdout == """
-      CROSS-NUMBER
-
-      Put one digit in each white square, so that every clue is true.
-      No entry begins with zero, and only one filling works.
-      Hard: you never need to list more than 24 candidates at a time.
-
-      +-----+-----+-----+-----+-----+
-      |1    |     |2    |3    |#####|
-      |     |     |     |     |#####|
-      +-----+-----+-----+-----+-----+
-      |     |#####|4    |     |5    |
-      |     |#####|     |     |     |
-      +-----+-----+-----+-----+-----+
-      |6    |7    |#####|8    |     |
-      |     |     |#####|     |     |
-      +-----+-----+-----+-----+-----+
-      |9    |     |10   |#####|     |
-      |     |     |     |#####|     |
-      +-----+-----+-----+-----+-----+
-      |#####|11   |     |     |     |
-      |#####|     |     |     |     |
-      +-----+-----+-----+-----+-----+
-
-      Across
-        1. A palindrome
-        4. Its digits multiply to 14
-        6. Its digits add up to 10
-        8. Twice 10 Down
-        9. A multiple of 32
-       11. 1 Down written backward
-
-      Down
-        1. A multiple of 65
-        2. Its digits add up to 3
-        3. 2 Down times 10 Down
-        5. Its digits add up to 19
-        7. A palindrome
-       10. A square
-
-      """
+    expect outcome.stdout == expected("5-hard-10-junior")
   })
 }
 
@@ -655,40 +337,7 @@ test "a junior sheet gets a lower grade if its lists can finish it" with scenari
   with_tool(() => {
     outcome = run_command("-n 4 -g medium -s 19 --junior")
     expect outcome.exit_code == 0
-    expect outcome.stdout == """
-      CROSS-NUMBER
-
-      Put one digit in each white square, so that every clue is true.
-      No entry begins with zero, and only one filling works.
-      Easy: you never need to list more than 6 candidates at a time.
-
-      +-----+-----+-----+-----+
-      |1    |2    |#####|3    |
-      |     |     |#####|     |
-      +-----+-----+-----+-----+
-      |4    |     |5    |     |
-      |     |     |     |     |
-      +-----+-----+-----+-----+
-      |6    |     |     |     |
-      |     |     |     |     |
-      +-----+-----+-----+-----+
-      |     |#####|7    |     |
-      |     |#####|     |     |
-      +-----+-----+-----+-----+
-
-      Across
-        1. Its digits multiply to 15
-        4. Its digits add up to 18
-        6. Its digits add up to 12
-        7. A square
-
-      Down
-        1. The digits of 6 Across, rearranged
-        2. Seven times 1 Across
-        3. Its digits multiply to 25
-        5. Eight times 7 Across
-
-      """
+    expect outcome.stdout == expected("4-medium-19-junior")
   })
 }
 
@@ -699,92 +348,7 @@ test "a puzzle with neither kind of clue is the same for juniors, pictures and a
     expect read_file("j.svg") == read_file("s.svg")
     expect read_file("j-key.svg") == read_file("s-key.svg")
     expect outcome.exit_code == 0
-    expect outcome.stdout == """
-      CROSS-NUMBER
-
-      Put one digit in each white square, so that every clue is true.
-      No entry begins with zero, and only one filling works.
-      Medium: you never need to list more than 12 candidates at a time.
-
-      +-----+-----+-----+
-      |1    |2    |#####|
-      |     |     |#####|
-      +-----+-----+-----+
-      |3    |     |4    |
-      |     |     |     |
-      +-----+-----+-----+
-      |#####|5    |     |
-      |#####|     |     |
-      +-----+-----+-----+
-
-      Across
-        1. A multiple of 5 Across
-        3. Its digits add up to 22
-        5. Its digits add up to 2
-
-      Down
-        1. Its digits multiply to 63
-        2. A square
-        4. A multiple of 13
-
-      KEY (size 3, medium, seed 3)
-
-      +-----+-----+-----+
-      |1    |2    |#####|
-      |  9  |  9  |#####|
-      +-----+-----+-----+
-      |3    |     |4    |
-      |  7  |  6  |  9  |
-      +-----+-----+-----+
-      |#####|5    |     |
-      |#####|  1  |  1  |
-      +-----+-----+-----+
-
-      Across
-        1. A multiple of 5 Across = 99
-        3. Its digits add up to 22 = 769
-        5. Its digits add up to 2 = 11
-
-      Down
-        1. Its digits multiply to 63 = 97
-        2. A square = 961
-        4. A multiple of 13 = 91
-
-      Order of attack
-        1. 5 Across: Its digits add up to 2.
-           Candidates: 11 20
-        2. 4 Down: A multiple of 13.
-           Candidates: 13 26 39 52 65 78 91
-           The last digit must be 0 or 1, because of 5 Across.
-           Answer: 91
-        3. 5 Across: Go back to its list.
-           Candidates: 11 20
-           The last digit must be 1, because of 4 Down.
-           Answer: 11
-        4. 1 Down: Its digits multiply to 63.
-           Candidates: 79 97
-        5. 3 Across: Its digits add up to 22, like __9.
-           Candidates: 499 589 679 769 859 949
-           The first digit must be 7 or 9, because of 1 Down.
-           Keep: 769 949
-        6. 1 Across: A multiple of 5 Across.
-           Candidates: 11 22 33 44 55 66 77 88 99
-           The first digit must be 7 or 9, because of 1 Down.
-           Keep: 77 99
-        7. 2 Down: A square, like __1.
-           Candidates: 121 361 441 841 961
-           The first digit must be 7 or 9, because of 1 Across.
-           Answer: 961
-        8. 1 Across: Go back to its list.
-           Candidates: 77 99
-           The last digit must be 9, because of 2 Down.
-           Answer: 99
-        9. 3 Across: Go back to its list.
-           Candidates: 769 949
-           The second digit must be 6, because of 2 Down.
-           Answer: 769
-
-      """
+    expect outcome.stdout == expected("3-medium-3-with-key")
   })
 }
 
@@ -813,51 +377,13 @@ test "a file is reworded for juniors" with scenarios {
     write_file("round1.txt", text)
     outcome = run_command("--from round1.txt --junior")
     expect outcome.exit_code == 0 and read_file("round1.txt") == text
-    expect outcome.stdout == """
-      CROSS-NUMBER
-
-      Put one digit in each white square, so that every clue is true.
-      No entry begins with zero, and only one filling works.
-      Medium: you never need to list more than 12 candidates at a time.
-
-      +-----+-----+-----+-----+
-      |1    |#####|2    |     |
-      |     |#####|     |     |
-      +-----+-----+-----+-----+
-      |3    |4    |     |#####|
-      |     |     |     |#####|
-      +-----+-----+-----+-----+
-      |#####|5    |     |6    |
-      |#####|     |     |     |
-      +-----+-----+-----+-----+
-      |7    |     |#####|     |
-      |     |     |#####|     |
-      +-----+-----+-----+-----+
-
-      Across
-        2. A cube
-        3. Its digits add up to 9
-        5. Three times 6 Down
-        7. A palindrome
-
-      Down
-        1. A square
-        2. Its digits add up to 8
-        4. Six times 7 Across
-        6. Its digits add up to 16
-
-      """
+    expect outcome.stdout == expected("typed-junior")
   })
 }
 
 test "a file is refused as it's written, even if its junior clues would do" with scenarios {
   (text, options, exit_code, reason) = each(
-    (
-      "...\n.#.\n.##\n\nAcross\n1. 2 Down plus 900\n\nDown\n1. A cube\n2. A Fibonacci number\n",
-      "",
-      3,
-      "no filling works",
-    ),
+    (readme_example.replace("plus 100", "plus 900"), "", 3, "no filling works"),
     (
       round_one.replace("A square", "A triangular number"),
       "-g easy",
@@ -923,76 +449,7 @@ test "a fresh seed always has a junior sheet, and is the only one reported" with
 test "a junior key gives the grade that made its puzzle, and then its own" with scenarios {
   with_tool(() => {
     sheet = run_command("-n 4 -g medium -s 19 --junior").stdout
-    key = """
-      KEY (size 4, medium, seed 19, junior sheet: easy)
-
-      +-----+-----+-----+-----+
-      |1    |2    |#####|3    |
-      |  5  |  3  |#####|  5  |
-      +-----+-----+-----+-----+
-      |4    |     |5    |     |
-      |  4  |  7  |  6  |  1  |
-      +-----+-----+-----+-----+
-      |6    |     |     |     |
-      |  2  |  1  |  4  |  5  |
-      +-----+-----+-----+-----+
-      |     |#####|7    |     |
-      |  1  |#####|  8  |  1  |
-      +-----+-----+-----+-----+
-
-      Across
-        1. Its digits multiply to 15 = 53
-        4. Its digits add up to 18 = 4761
-        6. Its digits add up to 12 = 2145
-        7. A square = 81
-
-      Down
-        1. The digits of 6 Across, rearranged = 5421
-        2. Seven times 1 Across = 371
-        3. Its digits multiply to 25 = 5151
-        5. Eight times 7 Across = 648
-
-      Order of attack
-        1. 1 Across: Its digits multiply to 15.
-           Candidates: 35 53
-        2. 2 Down: Seven times 1 Across.
-           Candidates: 245 371
-           The first digit must be 3 or 5, because of 1 Across.
-           Answer: 371
-        3. 7 Across: A square.
-           Candidates: 16 25 36 49 64 81
-        4. 5 Down: Eight times 7 Across.
-           Candidates: 128 200 288 392 512 648
-           The last digit can't be 0, because of 7 Across.
-           Keep: 128 288 392 512 648
-        5. 7 Across: Go back to its list. Use the clue to 5 Down, "Eight times 7 Across".
-           Candidates: 16 25 36 49 64 81
-           The clue leaves 16, 36, 49, 64 and 81.
-           The first digit must be 2 or 8, because of 5 Down.
-           Answer: 81
-        6. 5 Down: Go back to its list. Eight times 7 Across.
-           Candidates: 128 288 392 512 648
-           The clue leaves 648.
-           Answer: 648
-        7. 3 Down: Its digits multiply to 25, like ___1.
-           Candidates: 1551 5151 5511
-        8. 4 Across: Its digits add up to 18, like _76_.
-           Candidates: 1764 2763 3762 4761 5760
-           The last digit must be 1 or 5, because of 3 Down.
-           Answer: 4761
-        9. 3 Down: Go back to its list.
-           Candidates: 1551 5151 5511
-           The second digit must be 1, because of 4 Across.
-           Answer: 5151
-       10. 6 Across: Its digits add up to 12, like _145.
-           Candidates: 2145
-           Answer: 2145
-       11. 1 Down: The digits of 6 Across, rearranged, like _42_.
-           Candidates: 1425 5421
-           The first digit must be 3 or 5, because of 1 Across.
-           Answer: 5421
-
-      """
+    key = expected("4-medium-19-junior-key")
     expect run_command("-n 4 -g medium -s 19 --junior -k --key-svg key.svg")
       == CommandResult { stdout: "{sheet}\n{key}" }
     expect read_file("key.svg")?.contains(">Medium, size 4, seed 19, junior sheet: easy<") == true
@@ -1002,58 +459,7 @@ test "a junior key gives the grade that made its puzzle, and then its own" with 
 test "a junior key gives both grades even if they're equal" with scenarios {
   with_tool(() => {
     sheet = run_command("-n 3 -g medium -s 2 --junior").stdout
-    key = """
-      KEY (size 3, medium, seed 2, junior sheet: medium)
-
-      +-----+-----+-----+
-      |#####|1    |2    |
-      |#####|  6  |  4  |
-      +-----+-----+-----+
-      |3    |     |     |
-      |  2  |  5  |  2  |
-      +-----+-----+-----+
-      |4    |     |#####|
-      |  8  |  9  |#####|
-      +-----+-----+-----+
-
-      Across
-        1. A cube = 64
-        3. Nine times 3 Down = 252
-        4. Its digits add up to 17 = 89
-
-      Down
-        1. Its digits add up to 20 = 659
-        2. 3 Across divided by 6 = 42
-        3. Its digits add up to 10 = 28
-
-      Order of attack
-        1. 1 Across: A cube.
-           Candidates: 27 64
-        2. 4 Across: Its digits add up to 17.
-           Candidates: 89 98
-        3. 3 Down: Its digits add up to 10.
-           Candidates: 19 28 37 46 55 64 73 82 91
-           The last digit must be 8 or 9, because of 4 Across.
-           Keep: 19 28
-        4. 3 Across: Nine times 3 Down.
-           Candidates: 171 252
-        5. 2 Down: 3 Across divided by 6.
-           Candidates: 42
-           Answer: 42
-        6. 3 Across: Go back to its list.
-           Candidates: 171 252
-           The last digit must be 2, because of 2 Down.
-           Answer: 252
-        7. 1 Down: Its digits add up to 20, like _5_.
-           Candidates: 659 758 857 956
-           The first digit must be 2 or 6, because of 1 Across.
-           Answer: 659
-        8. 4 Across: Go back to its list.
-           Candidates: 89 98
-           The last digit must be 9, because of 1 Down.
-           Answer: 89
-
-      """
+    key = expected("3-medium-2-junior-key")
     expect run_command("-n 3 -g medium -s 2 --junior -k")
       == CommandResult { stdout: "{sheet}\n{key}" }
   })
@@ -1221,20 +627,6 @@ test "an answer may be a multiple or a factor of an equal one" with scenarios {
   })
 }
 
-const readme_example = """
-  ...
-  .#.
-  .##
-
-  Across
-  1. 2 Down plus 100
-
-  Down
-  1. A cube
-  2. A Fibonacci number
-
-  """
-
 fn expect_read_as_example(text: Str) {
   write_file("example.txt", readme_example)
   write_file("round1.txt", text)
@@ -1264,10 +656,11 @@ test "a grid's first row may look like an underline" with scenarios {
 test "a no-break space is as good as an ordinary one" with scenarios {
   text = each(
     readme_example.replace("A cube", "A\u{a0}cube"),
-    "...\n.~#~.\n.##\n~\nAcross~\n~~1.~2~Down plus 100\n\nDown\n1. A~cube\n2. A Fibonacci number\n".replace(
-      "~",
-      "\u{a0}",
-    ),
+    readme_example
+      .replace(".#.", ".~#~.")
+      .replace("\nAcross\n1. 2 Down", "~\nAcross~\n~~1.~2~Down")
+      .replace("A cube", "A~cube")
+      .replace("~", "\u{a0}"),
   )
 
   with_tool(() => expect_read_as_example(text))
