@@ -23,3 +23,6 @@ pub const readme_example = """
   2. A Fibonacci number
 
   """
+
+// A printed puzzle for tests to edit.
+pub const round_one = expected("4-easy-7")
