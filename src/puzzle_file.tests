@@ -1,21 +1,8 @@
 import ./grades { Grade }
 import ./helpers { grid_of, ring_clues, ring_puzzle, ring_rows }
+import ./samples { ring }
 import ./setter
 import ./text_sheet
-
-const ring = """
-  ...
-  .#.
-  ...
-
-  Across
-  1. A power of 3
-  3. A multiple of 69
-
-  Down
-  1. A power of 2
-  2. A square
-  """
 
 fn fault_in(text: Str) -> Text {
   _ = read(text) catch e {

@@ -26,3 +26,18 @@ pub const readme_example = """
 
 // A printed puzzle for tests to edit.
 pub const round_one = expected("4-easy-7")
+
+// `helpers.ring_puzzle`, as it would be typed.
+pub const ring = """
+  ...
+  .#.
+  ...
+
+  Across
+  1. A power of 3
+  3. A multiple of 69
+
+  Down
+  1. A power of 2
+  2. A square
+  """

@@ -1,7 +1,7 @@
 // Reading and checking a puzzle with --from.
 import server/scenarios { CommandResult, read_file, run_command, write_file }
 import ../main { expect_nothing_saved, expect_refusal, with_tool }
-import ../samples { expected, readme_example, round_one }
+import ../samples { expected, readme_example, ring, round_one }
 
 test "a printed puzzle and its key come back from a file" with scenarios {
   printed = "{round_one}\n{expected("4-easy-7-key")}"
@@ -90,11 +90,16 @@ test "a file that can't be read, or a picture that can't be saved, exits with 1"
 }
 
 fn expect_read_as_example(text: Str) {
-  write_file("example.txt", readme_example)
   write_file("round1.txt", text)
-  printed = run_command("--from example.txt").stdout
-  expect printed.contains("\n  1. 2 Down plus 100\n")
-  expect run_command("--from round1.txt") == CommandResult { stdout: printed }
+  expect run_command("--from round1.txt") == CommandResult { stdout: expected("readme-example") }
+}
+
+test "README.md's typed puzzle is printed" with scenarios {
+  with_tool(() => expect_read_as_example(readme_example))
+}
+
+test "an underline that's wider than the grid needs no blank line below it" with scenarios {
+  with_tool(() => expect_read_as_example("Round one\n#########\n{readme_example}"))
 }
 
 test "a title's underline may be just as wide as the grid" with scenarios {
@@ -113,6 +118,23 @@ test "a slip in the grid isn't blamed on a title's underline" with scenarios {
 test "a grid's first row may look like an underline" with scenarios {
   spaced = readme_example.replace("...\n.#.\n", "Cup\n...\n\n.#.\n\n")
   with_tool(() => expect_read_as_example(spaced))
+}
+
+test "a slip in a clue turns such a first row into an underline" with scenarios {
+  text = readme_example.replace("...\n", "Cup\n...\n\n").replace("A cube", "A cub")
+  with_tool(() => expect_refusal(text, "", 2, "line 7: expected a row of 3 squares, each . or #"))
+}
+
+test "an underlined title hides a puzzle above it, if there's no KEY line between" with scenarios {
+  with_tool(() => {
+    write_file("round1.txt", "Round 1\n#######\n\n{readme_example}\nRound 2\n#######\n\n{ring}\n")
+    expect run_command("--from round1.txt") == CommandResult { stdout: expected("ring") }
+  })
+}
+
+test "a puzzle below an underlined KEY doesn't stand in for one with a slip" with scenarios {
+  text = "{readme_example.replace("A cube", "A cub")}\nKEY\n###\n\n{ring}\n"
+  with_tool(() => expect_refusal(text, "", 2, "line 9: that isn't one of the wordings for a clue"))
 }
 
 test "a no-break space is as good as an ordinary one" with scenarios {

@@ -103,8 +103,10 @@ test "a file is reworded for juniors" with scenarios {
 
 test "a file's junior sheet may be hard, unless a lower grade is asked for" with scenarios {
   with_tool(() => {
-    write_file("round1.txt", run_command("-n 3 -g medium -s 26").stdout)
-    expect run_command("--from round1.txt --junior").stdout.contains("\nHard: ")
+    expect run_command("-n 3 -g medium -s 26").stdout == expected("3-medium-26")
+    write_file("round1.txt", expected("3-medium-26"))
+    expect run_command("--from round1.txt --junior")
+      == CommandResult { stdout: expected("3-medium-26-junior-at-hard") }
     expect run_command("-n 3 -s 26 --junior").exit_code == 3
   })
 }

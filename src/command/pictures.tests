@@ -115,5 +115,6 @@ test "no picture is saved over the file, under any name" with scenarios {
     main_host().run_function(() => file_details.make_symlink("round1.txt", "link"))
     outcome = run_command("--from {source} {each("--svg", "--key-svg")} {picture}")
     expect outcome.exit_code == 2 and outcome.stdout == "" and read_file("round1.txt") == round_one
+    expect outcome.stderr.contains("a picture can't be saved over the --from file")
   })
 }
