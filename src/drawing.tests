@@ -126,6 +126,9 @@ fn Drawing.add(edit self, tag: html.Tag, element: Open, layer: Int) {
   }
 }
 
+// Returns the words of each writing, in the order of painting.
+pub fn Drawing.texts(self) -> List<Text> { @writings.map(writing => writing.words) }
+
 // Returns the writing in reading order: from the top down, and then from left to right.
 pub fn Drawing.writing_where(self, is_wanted: fn(Point) -> Bool) -> List<Writing> {
   @writings

@@ -5,13 +5,13 @@ import ./catalog
 import ./clues { Clue }
 import ./contestant { Answers, Question, fillings, first_lists }
 import ./grades { Grade }
-import ./grid { Direction, Entry }
+import ./grid { Direction }
+import ./helpers { left_open }
 import ./puzzle { Puzzle }
 import ./puzzle_file
 import ./setter
 import ./text_sheet
 import ./vetting
-import ./worksheet { Move, Worksheet }
 
 // Most of the new clues are true, and the rest give any digit sum.
 fn edited_text(made: Puzzle, edit rng: random.Rng) -> Text {
@@ -50,24 +50,6 @@ fn first_given_away(questions: [Question], answers: Answers) -> Text? {
 
   names = questions.map(question => question.name)
   names.first_where(name => not can_be(apart, name, number => number != answers[name]))
-}
-
-// Tries every move again and again, in case the search for an attack overlooks one.
-fn left_open(clues: [Clue], limit: Int) -> List<Entry> {
-  entries = clues.map(clue => clue.entry)
-  var sheet = Worksheet.new(entries), has_moved = true
-  while has_moved {
-    has_moved = false
-    for entry in entries {
-      for move in [Move { entry, clue: none }] + clues.map(clue => Move { entry, clue }) {
-        step = sheet.consider(move, limit) else continue
-        if step.starts_list or step.kept.size < step.listed.size { has_moved = true }
-        sheet.record(step)
-      }
-    }
-  }
-
-  entries.filter(entry => entry.squares().any(square => sheet.options(square) > 1))
 }
 
 // Returns the grade, or the reason for a refusal, less any entry that has two answers.

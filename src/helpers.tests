@@ -1,9 +1,11 @@
-// Builds grids and fillings from pictures, which have # for a block and a digit in other squares.
+// What the tests of several modules share. Grids and fillings are built from rows, which have # for
+// a block and a digit in other squares.
 import ./attack
 import ./clues { Clue }
 import ./decoys
 import ./grid { Entry, Filling, Grid }
 import ./puzzle { Puzzle }
+import ./worksheet { Move, Worksheet }
 
 pub fn grid_of(rows: [Str]) -> Grid {
   Grid.of(rows.size, square => rows[grid.row_of(square)][grid.column_of(square)] != '#')
@@ -45,14 +47,21 @@ pub fn ring_puzzle() -> Puzzle {
   Puzzle.checked(grid_of(ring_rows), :easy, ring_clues(), filling_of(ring_rows), moves, found)
 }
 
-// Returns the words of each text element in a picture, leaving out those with none.
-pub fn texts_in(svg: Str) -> List<Text> {
-  var texts = List<Text>()
-  for element in svg.split_text("<text").list()[1..] {
-    (inside, _) = element.cut_text("</text>")
-    words = inside.split('<').map(piece => "{piece.cut('>').1 else ""}").join("")
-    if not words.is_empty() { texts.push(words) }
+// Returns the entries that no steps with lists up to `limit` can settle. It tries every move again
+// and again, in case the search for an attack overlooks one.
+pub fn left_open(clues: [Clue], limit: Int) -> List<Entry> {
+  entries = clues.map(clue => clue.entry)
+  var sheet = Worksheet.new(entries), has_moved = true
+  while has_moved {
+    has_moved = false
+    for entry in entries {
+      for move in [Move { entry, clue: none }] + clues.map(clue => Move { entry, clue }) {
+        step = sheet.consider(move, limit) else continue
+        if step.starts_list or step.kept.size < step.listed.size { has_moved = true }
+        sheet.record(step)
+      }
+    }
   }
 
-  texts
+  entries.filter(entry => entry.squares().any(square => sheet.options(square) > 1))
 }

@@ -4,15 +4,18 @@ import ./samples { ring }
 import ./setter
 import ./text_sheet
 
-fn fault_in(text: Str) -> Text {
-  _ = read(text) catch e {
+type Reading = puzzle(Proposal) | fault(Text)
+
+// Reads the text with a title above it. A fault's line is counted from below the title.
+fn reading(text: Str, title: Str = "") -> Reading {
+  proposal = read("{title}{text}") catch e {
     return match e {
-      BadLine(bad) => "{bad.number}: {bad.reason}"
-      MissingClue(missing) => missing.entry.name()
+      BadLine(bad) => :fault("{bad.number - title.count("\n")}: {bad.reason}")
+      MissingClue(missing) => :fault(missing.entry.name())
     }
   }
 
-  "none"
+  :puzzle(proposal)
 }
 
 test "a printed puzzle reads back as its grid and clues, with or without its key" {
@@ -53,34 +56,22 @@ test "a bad line is named by its number in the file, blank lines and all" {
     ("A square", "Twice 3 Down", "11: the grid has no 3 Down"),
   )
 
-  expect fault_in(ring.replace(from, to)) == fault
+  expect reading(ring.replace(from, to)) == :fault(fault)
 }
 
 test "the first entry that lacks a clue is named" {
-  expect fault_in(ring.replace("3. A multiple of 69", "")) == "3 Across"
-  expect fault_in(ring.replace("Down", "KEY")) == "1 Down"
+  expect reading(ring.replace("3. A multiple of 69", "")) == :fault("3 Across")
+  expect reading(ring.replace("Down", "KEY")) == :fault("1 Down")
 }
 
 test "a file with no grid is refused" {
-  expect fault_in("") == "1: there's no grid above here"
-  expect fault_in("Round 1\n\nAcross\n1. A square") == "3: there's no grid above here"
+  expect reading("") == :fault("1: there's no grid above here")
+  expect reading("Round 1\n\nAcross\n1. A square") == :fault("3: there's no grid above here")
 }
 
 test "a grid below the clues doesn't stand in for a damaged one" {
-  expect fault_in("{ring.replace(".#.", ".x.")}\nKEY\n{ring}")
-    == "2: expected a row of 3 squares, each . or #"
-}
-
-// Returns the grid and clues that are read, or the fault. Lines are counted from below the title.
-fn reading(text: Str, title: Str = "") -> (Proposal?, Text) {
-  proposal = read("{title}{text}") catch e {
-    return match e {
-      BadLine(bad) => (none, "{bad.number - title.count("\n")}: {bad.reason}")
-      MissingClue(missing) => (none, missing.entry.name())
-    }
-  }
-
-  (proposal, "")
+  expect reading("{ring.replace(".#.", ".x.")}\nKEY\n{ring}")
+    == :fault("2: expected a row of 3 squares, each . or #")
 }
 
 type Width = Int where 1 <= it <= 10
@@ -129,8 +120,8 @@ test "a first row between words and a blank line is a row only if the whole file
   expect reading(spaced, "Cup\n{each("#", "###", "...")}\n\nNo calculators.\n") == reading(ring)
 
   too_few_rows = "6: expected a row of 3 squares, each . or #"
-  expect reading(spaced, "Cup\n#\n\nDown\n#\n\nNo calculators.\n").1 == too_few_rows
-  expect reading(spaced.replace("A square", "A sqare"), "Cup\n").1 == too_few_rows
+  expect reading(spaced, "Cup\n#\n\nDown\n#\n\nNo calculators.\n") == :fault(too_few_rows)
+  expect reading(spaced.replace("A square", "A sqare"), "Cup\n") == :fault(too_few_rows)
 }
 
 test "an underline is ignored with all above it" {
@@ -148,24 +139,26 @@ test "an underline is ignored with all above it" {
 
 test "a line isn't an underline unless it's of one mark, under words and above a blank line" {
   title = each("Cup\n###\n", "Cup\n#.#\n\n", "Cup\n\n###\n\n", "===\n###\n\n", "###\n\n")
-  expect reading(ring, title).1 == "3: the grid has to be square, and already has its 3 rows"
+  expect reading(ring, title) == :fault("3: the grid has to be square, and already has its 3 rows")
 }
 
 test "a row next to a mistyped one isn't an underline" {
-  expect fault_in("Cup\n...\n.x.\n\n...") == "3: expected a row of 3 squares, each . or #"
-  expect fault_in("....\n.x..\n....\n\n....") == "2: expected a row of 4 squares, each . or #"
+  expect reading("Cup\n...\n.x.\n\n...") == :fault("3: expected a row of 3 squares, each . or #")
+  expect reading("....\n.x..\n....\n\n....")
+    == :fault("2: expected a row of 4 squares, each . or #")
 }
 
 test "an underline doesn't make up for a missing row, unless the clues then fit the grid" {
-  expect fault_in("Cup\n###\n\n{ring.replace(".#.\n", "")}")
-    == "7: expected a row of 3 squares, each . or #"
+  expect reading("Cup\n###\n\n{ring.replace(".#.\n", "")}")
+    == :fault("7: expected a row of 3 squares, each . or #")
   expect read("Cup\n{ring.replace("\n.#.", "\n\n.#.")}") == read(ring)
 }
 
 test "an underline in the key doesn't hide the puzzle above it" {
   text = "{each("", "Cup\n###\n\n")}{ring.replace("A square", "A sqare")}"
-  expect fault_in("{text}\nKEY\n###\n\n{ring}") == fault_in(text)
-  expect fault_in(text).ends_with("that isn't one of the wordings for a clue")
+  expect reading("{text}\nKEY\n###\n\n{ring}") == reading(text)
+  expect reading(text) is :fault(fault)
+    and fault.ends_with("that isn't one of the wordings for a clue")
 }
 
 test "a no-break space anywhere in a file is read as an ordinary one would be" {

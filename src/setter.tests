@@ -1,5 +1,4 @@
-import ./helpers { ring_clues }
-import ./worksheet { Move }
+import ./helpers { left_open, ring_clues }
 
 test "a puzzle mentions other entries, and is too much for the grade below" {
   grade = each(Grade.all)
@@ -16,21 +15,7 @@ test "a puzzle mentions other entries, and is too much for the grade below" {
 test "no order of steps finishes a puzzle with the lists of the grade below" {
   (grade, limit_below) = each((Grade.medium, 6), (:hard, 12))
   made = make(each(3, 4), grade, each(0..3))
-
-  // Every move is tried again and again, in case the search for an attack overlooks one.
-  var sheet = worksheet.Worksheet.new(made.shape.entries), has_moved = true
-  while has_moved {
-    has_moved = false
-    for entry in made.shape.entries {
-      for move in [Move { entry, clue: none }] + made.clues.map(clue => Move { entry, clue }) {
-        step = sheet.consider(move, limit_below) else continue
-        if step.starts_list or step.kept.size < step.listed.size { has_moved = true }
-        sheet.record(step)
-      }
-    }
-  }
-
-  expect not made.shape.entries.all(entry => sheet.is_settled(entry))
+  expect not left_open(made.clues, limit_below).is_empty()
 }
 
 test "triangular numbers start lists in both medium and hard puzzles" {

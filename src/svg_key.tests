@@ -1,11 +1,11 @@
 import ./drawing
 import ./font
-import ./helpers { ring_puzzle, texts_in }
+import ./helpers { ring_puzzle }
 import ./setter
 import ./grades { Grade }
 
 test "the key shows each digit with its step, the answers, and the steps in order" {
-  shown = texts_in(picture(ring_puzzle(), :seed(9))).join("|")
+  shown = drawing.read(picture(ring_puzzle(), :seed(9))).texts().join("|")
   expect shown.starts_with("Sheet 1 of 1|Cross-Number Key|Easy, size 3, seed 9|")
 
   // Each square has its digit, its step, and then its label if it has one.

@@ -1,10 +1,10 @@
 import ./drawing
-import ./helpers { ring_puzzle, texts_in }
+import ./helpers { ring_puzzle }
 import ./setter
 import ./transcript
 
 test "the page has the labels and the clues, and nothing that leads to an answer" {
-  texts = texts_in(picture(ring_puzzle()))
+  texts = drawing.read(picture(ring_puzzle())).texts()
   expect texts[..2] == ["Cross-Number", "Easy"]
   expect texts[5..].join("|")
     == "1|2|3|Across|1|A power of 3|3|A multiple of 69|" + "Down|1|A power of 2|2|A square"

@@ -236,7 +236,7 @@ test "a long key runs on over several sheets" {
 test "clues that don't fit under the key's grid go to the second sheet" {
   set_time_limit(120s)
   sheets = expect_key_matches_text(setter.make(8, :easy, 9055), :seed(9055))
-  expect sheets.map(sheet => words_of(sheet.writings).has("Down"))[..2] == [false, true]
+  expect sheets.map(sheet => sheet.texts().has("Down"))[..2] == [false, true]
 }
 
 const crowded: [u8] = embed "../test/crowded.txt"
