@@ -27,7 +27,7 @@ test "every wording reads back as the clue that it was made from" (
   expect_reads_back(:combined(operation, named("2 Down"), named("1 Across")))
 }
 
-test "the same goes for every multiplier, divisor and base" {
+test "a wording reads back with every multiplier, divisor and base" {
   small = each(2..10)
   expect_reads_back(:alone(:power_of(small)))
   expect_reads_back(:linked(each(Link.times(small), :divided_by(small)), named("2 Down")))

@@ -492,17 +492,20 @@ test "a contestant finds just the key's filling of a small puzzle, and can follo
   sit_the_contest(each(3..6), each(Grade.all), each(0..4))
 }
 
-test "the same goes for any seed" (seed: Int, grade: Grade) {
+test "a contestant finds just the key's filling, and can follow the key, for any seed" (
+  seed: Int,
+  grade: Grade,
+) {
   set_time_limit(120s)
   sit_the_contest(3, grade, seed)
 }
 
-test "the same goes for a large puzzle" {
+test "a contestant finds just the key's filling of a large puzzle, and can follow the key" {
   set_time_limit(120s)
   sit_the_contest(each(6..9), each(Grade.all), 1)
 }
 
-test "the same goes for seeds that have had triangular numbers with known last digits" {
+test "a contestant can follow keys that have had triangular numbers with known last digits" {
   set_time_limit(120s)
   (side, grade, seed) = each((5, Grade.medium, 96), (3, :hard, 7))
   sit_the_contest(side, grade, seed)

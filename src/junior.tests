@@ -66,12 +66,15 @@ test "seeds meet with every verdict, and each is the one that the contestant fin
   expect verdicts.keys().sorted() == ["easy", "hard", "lists", "medium", "more", "same", "the"]
 }
 
-test "the same goes for any seed" (seed: Int, grade: Grade) {
+test "any seed's rewording gets the verdict that the contestant finds due" (
+  seed: Int,
+  grade: Grade,
+) {
   set_time_limit(120s)
   _ = expect_due_sheet(3, grade, seed)
 }
 
-test "the same goes for larger puzzles, with answers of four digits" {
+test "larger puzzles, with answers of four digits, are reworded at the grade that's due" {
   set_time_limit(120s)
   expect expect_due_sheet(4, :medium, 19) == "easy"
   expect expect_due_sheet(5, :hard, 10) == "hard"

@@ -71,7 +71,7 @@ test "a link keeps just the numbers that some pair makes it true of" {
   expect_plain_sifting(Clue { entry: entry_of(1, each(2, 3, 4)), rule }, each(1, 2))
 }
 
-test "so does a clue that joins three entries" (
+test "a clue that joins three entries keeps just the numbers that some pair makes it true of" (
   operation: Operation,
   lengths: [Length; 3],
   seed: Int,

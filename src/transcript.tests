@@ -215,7 +215,10 @@ test "the pictures have the same grids, clues and steps as the text" {
   _ = expect_key_matches_text(made, :seed(2))
 }
 
-test "the same goes for any seed" (seed: Int, grade: Grade) {
+test "any seed's pictures have the same grids, clues and steps as its text" (
+  seed: Int,
+  grade: Grade,
+) {
   set_time_limit(120s)
   made = setter.make(3, grade, seed)
   expect_puzzle_matches_text(made)

@@ -60,7 +60,8 @@ test "what's written on a key prints it again" (seed: Int?, grade: Grade) with s
   })
 }
 
-test "so does a junior key of several sheets, or with the longest of seeds" with scenarios {
+test "a junior key of several sheets, or with the longest of seeds, prints again from its heading"
+    with scenarios {
   set_time_limit(120s)
   (options, heading) = each(
     ("-n 5 -g hard -s 10", "Sheet 2 of"),
