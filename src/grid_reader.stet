@@ -1,4 +1,5 @@
-// Reads a grid back from the boxes that it's printed as, or from rows of . and #.
+// Reads a grid back from the boxes that it's printed as, or from rows of . and #. Finding where
+// it starts, below a title, is left to puzzle_file.stet.
 import ./grid { Direction, Grid, Side, Square }
 
 // A line of a file that isn't blank.
@@ -19,31 +20,12 @@ fn Line.is_like_boxes(self) -> Bool { @marks().starts_with("+-") or @marks().sta
 const white_or_block = ascii_set(".#")
 
 // As in .x., which has just one wrong mark.
-fn Line.is_mistyped_row(self) -> Bool {
+pub fn Line.is_mistyped_row(self) -> Bool {
   marks = @marks().char_list()
   Side.of(marks.size) is not none and marks.count(mark => mark is not '.' | '#') == 1
 }
 
-// Any byte that isn't ASCII is taken to be part of a letter.
-fn Line.has_words(self) -> Bool {
-  not @is_mistyped_row()
-    and @text.bytes.any(byte => byte.is_letter() or byte.is_digit() or byte > 127)
-}
-
-// Finds a line of only # or only dots that's straight under words, with a blank line somewhere
-// between it and the top of a grid below.
-pub fn last_underline(lines: [Line]) -> Int? {
-  for at in reverse 1..lines.size {
-    (above, line) = (lines[at - 1], lines[at])
-    if not is_run_of(line.marks(), '#') and not is_run_of(line.marks(), '.') { continue }
-    if above.number != line.number - 1 or not above.has_words() { continue }
-    below = lines[at + 1..]
-    top = below.find_where(next => next.is_like_grid() or next.is_mistyped_row()) else continue
-    if below[top].number > line.number + 1 + top { return at }
-  }
-
-  none
-}
+pub fn Line.has_only(self, mark: u8) -> Bool { is_run_of(@marks(), mark) }
 
 // One row of squares, and the line where it starts.
 type Row { line: Line, whites: List<Bool> }
@@ -51,12 +33,15 @@ type Row { line: Line, whites: List<Bool> }
 // The rows of a square grid, and the position of the line after them.
 type Drawn { rows: List<Row>, end: Int }
 
-// Returns the first whole grid that starts among the first `start_count` lines, and the position of
-// the line after it. A title may be underlined with # or dots, so it needn't start at the first.
-pub fn read(lines: [Line], start_count: Int) -> (Grid, Int) {
-  require 0 < start_count <= lines.size
+// Says whether the lines begin with as many good rows as the first is wide.
+pub fn starts_with_square(lines: [Line]) -> Bool {
+  _ = read_rows(lines) catch _ { return false }
+  true
+}
 
-  drawn = first_drawn(lines, start_count)
+// Returns the grid that starts at the first line, and how many lines it takes.
+pub fn read(lines: [Line]) -> (Grid, Int) {
+  drawn = read_rows(lines)
   if lines.get(drawn.end) is some(next) and next.is_like_grid() {
     fail next.fault("the grid has to be square, and already has its {drawn.rows.size} rows")
   }
@@ -64,24 +49,14 @@ pub fn read(lines: [Line], start_count: Int) -> (Grid, Int) {
   (numbered(drawn.rows), drawn.end)
 }
 
-fn first_drawn(lines: [Line], start_count: Int) -> Drawn {
-  drawn_at(lines, 0) catch fault {
-    for start in 1..start_count {
-      if lines[start].is_like_grid() {
-        return drawn_at(lines, start) catch _ { continue }
-      }
-    }
+fn read_rows(lines: [Line]) -> Drawn {
+  require lines.size > 0
 
-    fail fault
-  }
-}
-
-fn drawn_at(lines: [Line], start: Int) -> Drawn {
-  top = lines[start]
+  top = lines[0]
   is_typed = top.is_typed_row()
   width = if is_typed { top.marks().size } else { rule_width(top) }
   side = Side.of(width) else fail top.fault("the grid has to be from 3 to 8 squares wide")
-  var rows = List<Row>(), at = if is_typed { start } else { start + 1 }
+  var rows = List<Row>(), at = if is_typed { 0 } else { 1 }
   while rows.size < side {
     line_count = if is_typed { 1 } else { 3 }
     if at + line_count > lines.size {

@@ -3,7 +3,7 @@ import ./helpers { grid_of, ring_rows }
 fn grid_in(text: Str) -> Grid {
   texts = text.lines()
   lines = List.filled_by(texts.size, at => Line { number: at + 1, text: texts[at] })
-  read(lines, lines.size).0
+  read(lines).0
 }
 
 fn fault_in(text: Str) -> Text {
@@ -42,11 +42,6 @@ test "boxes and typed rows give the same grid, whatever their spaces and labels"
   )
 
   expect grid_in(text) == grid_of(ring_rows)
-}
-
-test "a title's underline isn't taken for the grid" {
-  title = each("##########", "...\nRound 1\n#", "+-------+\n| Round 1 |\n+-------+")
-  expect grid_in("{title}\n{each("{boxes}", "...\n.#.\n...")}") == grid_of(ring_rows)
 }
 
 test "a grid needn't be symmetric or in one piece, and a row may be all blocks" {

@@ -1,6 +1,6 @@
 import ./grades { Grade }
 import ./helpers { grid_of, ring_clues, ring_puzzle, ring_rows }
-import ./samples { ring }
+import ./samples { expected, ring }
 import ./setter
 import ./text_sheet
 
@@ -67,6 +67,18 @@ test "the first entry that lacks a clue is named" {
 test "a file with no grid is refused" {
   expect reading("") == :fault("1: there's no grid above here")
   expect reading("Round 1\n\nAcross\n1. A square") == :fault("3: there's no grid above here")
+}
+
+test "a title's underline or box isn't taken for the grid" {
+  title = each("##########", "...\nRound 1\n#", "+-------+\n| Round 1 |\n+-------+")
+  boxed = expected("ring").cut_text("at a time.\n\n").1 else panic("it has its instructions")
+  expect read("{title}\n{each("{boxed}", ring)}")
+    == Proposal { shape: grid_of(ring_rows), clues: ring_clues() }
+}
+
+test "if no rows make a square, the fault is looked for from the first that's like a grid's" {
+  expect reading("Cup\n...\n.#") == :fault("3: expected a row of 3 squares, each . or #")
+  expect reading("Cup\n..\n...\n.#") == :fault("2: the grid has to be from 3 to 8 squares wide")
 }
 
 test "a grid below the clues doesn't stand in for a damaged one" {
