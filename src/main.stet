@@ -1,4 +1,4 @@
-// The command line. Only this module and saving.stet reach the outside world.
+// The command line. Only this module, overlaps.stet and saving.stet reach the outside world.
 import cli
 import io
 import system
@@ -8,6 +8,7 @@ import ./grades { Grade }
 import ./grid { Side }
 import ./grid_reader { BadLine }
 import ./junior { NoJuniorSheet }
+import ./overlaps { Overlap }
 import ./puzzle { Puzzle, rearrange_truly }
 import ./puzzle_file { MissingClue }
 import ./saving { Picture }
@@ -55,52 +56,17 @@ fn report_seed(seed: Int) {
   }
 }
 
-// Saving a picture replaces its file, along with any other output that went there. The key could
-// then end up in the file that's meant for the contestants.
-fn has_shared_file(options: Options) -> Bool {
-  if options.svg is some(puzzle) and is_printed_to(puzzle.path()) { return true }
-  key = options.key_svg else return false
-  is_printed_to(key.path())
-    or (options.svg is some(puzzle) and is_same_place(key.path(), puzzle.path()))
-}
-
-// Unlike `io.is_same_file`, this works for a file that doesn't exist yet.
-fn is_same_place(one: Path, other: Path) -> Bool {
-  io.is_within(one, other) and io.is_within(other, one)
-}
-
-// As in `--svg FILE > FILE`. A pipe or a terminal is only added to, so it can be shared.
-fn is_printed_to(path: Path) -> Bool {
-  io.stat(path)?.kind is some(:file)
-    and (io.is_same_file(path, "/dev/stdout") or io.is_same_file(path, "/dev/stderr"))
-}
-
-fn refuse_shared_file() -> u8 {
-  cli.report(
-    cli.invalid("crossnumber", "--svg, --key-svg and the printed text need separate files")
-  )
-}
-
-fn would_replace(options: Options, source: Path) -> Bool {
-  (options.svg is some(puzzle) and io.is_same_file(puzzle.path(), source))
-    or (options.key_svg is some(key) and io.is_same_file(key.path(), source))
-}
-
 fn run(options: Options) -> u8 {
   // A key isn't even made unless it's asked for, so it can't reach the contestants by accident.
   claim if not options.key { text_sheet.key_text never called }
   claim if options.key_svg is none { svg_key.picture never called }
 
-  if has_shared_file(options) { return refuse_shared_file() }
+  overlaps.check_before_saving(options.svg?.path(), options.key_svg?.path(), options.from?.path())
 
   source = options.from else {
     if options.junior and options.seed is none { return publish_fresh_junior(options) }
     (made, origin) = from_seed(options.seed else fresh_seed(), options)
     return publish(made, origin, options)
-  }
-
-  if would_replace(options, source.path()) {
-    return cli.report(cli.invalid("crossnumber", "a picture can't be saved over the --from file"))
   }
 
   publish(from_file(source.path(), options), :file, options)
@@ -146,12 +112,7 @@ fn publish(made: Puzzle, origin: Origin, options: Options) -> u8 {
     pictures.push(Picture { path: file.path(), svg: svg_key.picture(made, origin) })
   }
 
-  saving.save_together(pictures) catch failure {
-    match failure {
-      :not_saved(error) => fail error
-      :shared_file => return refuse_shared_file()
-    }
-  }
+  saving.save_together(pictures)
 
   var text = text_sheet.puzzle_text(made)
   if options.key { text += "\n" + text_sheet.key_text(made, origin) }
@@ -168,6 +129,7 @@ fn main() -> u8 {
   run(options) catch e {
     match e {
       io.Error(error) => io.report(1, "crossnumber: {error}")
+      Overlap(overlap) => cli.report(cli.invalid("crossnumber", overlap.reason))
       BadLine(bad) => refuse(2, "line {bad.number}: {bad.reason}")
       MissingClue(missing) => refuse(2, "{missing.entry.name()} has no clue")
       Refusal(refusal) => refuse(3, refusal.reason())
