@@ -9,6 +9,9 @@ import ./numbers
 // The new clues break a rule that the seniors' kept.
 pub data NoJuniorSheet { refusal: Refusal }
 
+// The juniors' puzzle, and whether any of its clues differs from the seniors'.
+pub data Rewording { made: Puzzle, is_changed: Bool }
+
 pub spec fn suits_juniors(clues: [Clue]) -> Bool {
   every clue in clues {
     clue.rule is not :alone(:triangular) and clue.rule is not :alone(:fibonacci)
@@ -27,19 +30,23 @@ spec fn are_reworded(clues: [Clue], senior: Puzzle) -> Bool {
 
 // Returns the puzzle with digit sums in place of those clues, at the lowest grade that can finish
 // it. A digit sum can say less than the clue that it replaces, or more, so it's all checked afresh.
-pub fn reword(senior: Puzzle, highest: Grade) -> Puzzle {
+pub fn reword(senior: Puzzle, highest: Grade) -> Rewording {
   // It has the seniors' grid and answers, and their clues but for the digit sums.
   claim if succeeds {
-    result.shape == senior.shape
-      and are_reworded(result.clues, senior)
+    result.made.shape == senior.shape
+      and are_reworded(result.made.clues, senior)
       and every entry in senior.shape.entries {
-        entry.read(result.solution) == entry.read(senior.solution)
+        entry.read(result.made.solution) == entry.read(senior.solution)
       }
   }
 
-  claim if succeeds { suits_juniors(result.clues) }
-  claim if succeeds { result.grade.limit <= max(highest.limit, senior.grade.limit) }
-  claim if suits_juniors(senior.clues) { succeeds and result == senior }
+  claim if succeeds { suits_juniors(result.made.clues) }
+  claim if succeeds {
+    result.made.grade.limit <= max(highest.limit, senior.grade.limit)
+  }
+
+  claim if suits_juniors(senior.clues) { succeeds and result.made == senior }
+  claim if succeeds { result.is_changed == (result.made.clues != senior.clues) }
 
   // A refusal is true of the new clues, which the seniors' answers always fit.
   claim if fails NoJuniorSheet(clash) {
@@ -49,8 +56,9 @@ pub fn reword(senior: Puzzle, highest: Grade) -> Puzzle {
   }
 
   clues = senior.clues.map(clue => reworded(clue, senior.solution))
-  if clues == senior.clues { return senior }
-  vetting.vet(senior.shape, clues, highest) catch refusal { fail NoJuniorSheet { refusal } }
+  if clues == senior.clues { return Rewording { made: senior, is_changed: false } }
+  made = vetting.vet(senior.shape, clues, highest) catch refusal { fail NoJuniorSheet { refusal } }
+  Rewording { made, is_changed: true }
 }
 
 fn reworded(clue: Clue, solution: Filling) -> Clue {

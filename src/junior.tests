@@ -8,7 +8,7 @@ import ./transcript
 
 // Returns the junior sheet's grade, or the reason that there's none.
 fn verdict(senior: Puzzle, highest: Grade) -> Text {
-  made = reword(senior, highest) catch e { return e.refusal.reason() }
+  made = reword(senior, highest).made catch e { return e.refusal.reason() }
   made.grade.name
 }
 
@@ -30,13 +30,13 @@ fn expect_due_sheet(side: Int, grade: Grade, seed: Int) -> Text {
   senior = setter.make(side, grade, seed)
   page = reworded_by_hand(senior)
   if page == text_sheet.puzzle_text(senior) {
-    expect reword(senior, grade) == senior
+    expect reword(senior, grade) == Rewording { made: senior, is_changed: false }
     return "same"
   }
 
   questions = contestant.read_questions(page)
   due = editor.due_verdict(questions, puzzle_file.read(page).clues, grade)
-  made = reword(senior, grade) catch e {
+  made = reword(senior, grade).made catch e {
     expect e.refusal.reason().starts_with(due)
     return due.cut(' ').0
   }

@@ -7,7 +7,7 @@ import ./explain { Origin }
 import ./grades { Grade }
 import ./grid { Side }
 import ./grid_reader { BadLine }
-import ./junior { NoJuniorSheet }
+import ./junior { NoJuniorSheet, Rewording }
 import ./overlaps { Overlap }
 import ./puzzle { Puzzle, rearrange_truly }
 import ./puzzle_file { MissingClue }
@@ -40,12 +40,34 @@ claim before text_sheet.key_text(made, _) { rearrange_truly(made.clues, made.sol
 claim before svg_puzzle.picture(made) { rearrange_truly(made.clues, made.solution) }
 claim before svg_key.picture(made, _) { rearrange_truly(made.clues, made.solution) }
 
+fn run(options: Options) {
+  // A key isn't even made unless it's asked for, so it can't reach the contestants by accident.
+  claim if not options.key { text_sheet.key_text never called }
+  claim if options.key_svg is none { svg_key.picture never called }
+
+  overlaps.check_before_saving(options.svg?.path(), options.key_svg?.path(), options.from?.path())
+  (made, origin) = choose_puzzle(options)
+  vetting.check_rearrangements(made)
+  publish(made, origin, options)
+}
+
 const fresh_seed_count = 1_000_000_000
 
-fn fresh_seed() -> Int {
-  seed = Random.below(fresh_seed_count)
-  report_seed(seed)
-  seed
+fn choose_puzzle(options: Options) -> (Puzzle, Origin) {
+  claim if succeeds and options.junior { junior.suits_juniors(result.0.clues) }
+
+  if options.from is some(file) { return from_file(file.path(), options) }
+  if options.seed is some(seed) { return from_seed(seed, options) }
+
+  // Any seed will do, so one that has no junior sheet is passed over, and never reported. Without
+  // --junior the first is sure to do, so it's reported at once, ahead of the slow part.
+  loop {
+    seed = Random.below(fresh_seed_count)
+    if not options.junior { report_seed(seed) }
+    chosen = from_seed(seed, options) catch NoJuniorSheet(_) { continue }
+    if options.junior { report_seed(seed) }
+    return chosen
+  }
 }
 
 // The seed leads to the answers, so it's kept off the puzzle itself. It's also the only way to get
@@ -56,52 +78,34 @@ fn report_seed(seed: Int) {
   }
 }
 
-fn run(options: Options) -> u8 {
-  // A key isn't even made unless it's asked for, so it can't reach the contestants by accident.
-  claim if not options.key { text_sheet.key_text never called }
-  claim if options.key_svg is none { svg_key.picture never called }
-
-  overlaps.check_before_saving(options.svg?.path(), options.key_svg?.path(), options.from?.path())
-
-  source = options.from else {
-    if options.junior and options.seed is none { return publish_fresh_junior(options) }
-    (made, origin) = from_seed(options.seed else fresh_seed(), options)
-    return publish(made, origin, options)
-  }
-
-  publish(from_file(source.path(), options), :file, options)
-}
-
-// Any seed will do, so one that has no junior sheet is passed over.
-fn publish_fresh_junior(options: Options) -> u8 {
-  loop {
-    seed = Random.below(fresh_seed_count)
-    (made, origin) = from_seed(seed, options) catch NoJuniorSheet(_) { continue }
-    report_seed(seed)
-    return publish(made, origin, options)
-  }
-}
-
 fn from_seed(seed: Int, options: Options) -> (Puzzle, Origin) {
   grade = options.grade else :medium
-  senior = setter.make(options.size else 5, grade, seed)
-  made = if options.junior { junior.reword(senior, grade) } else { senior }
-  origin: Origin = if made.clues == senior.clues { :seed(seed) } else { :reworded(seed, grade) }
-  (made, origin)
+  reword_if_asked(setter.make(options.size else 5, grade, seed), :seed(seed), grade, options)
 }
 
-fn from_file(source: Path, options: Options) -> Puzzle {
+fn from_file(source: Path, options: Options) -> (Puzzle, Origin) {
   // A title may be in any encoding, since it's ignored.
   proposal = puzzle_file.read(io.read(source).utf8_lossy())
   highest = options.grade else :hard
-  made = vetting.vet(proposal.shape, proposal.clues, highest)
-  if options.junior { junior.reword(made, highest) } else { made }
+  reword_if_asked(vetting.vet(proposal.shape, proposal.clues, highest), :file, highest, options)
 }
 
-fn publish(made: Puzzle, origin: Origin, options: Options) -> u8 {
-  proved require if options.junior { junior.suits_juniors(made.clues) }
+fn reword_if_asked(
+  take senior: Puzzle,
+  origin: Origin,
+  highest: Grade,
+  options: Options,
+) -> (Puzzle, Origin) {
+  if not options.junior { return (senior, origin) }
+  Rewording { made, is_changed } = junior.reword(senior, highest)
+  if is_changed and origin is :seed(seed) { return (made, :reworded(seed, senior.grade)) }
+  (made, origin)
+}
 
-  vetting.check_rearrangements(made)
+// Saves the pictures that were asked for, and then prints the text.
+fn publish(made: Puzzle, origin: Origin, options: Options) {
+  proved require rearrange_truly(made.clues, made.solution)
+  proved require if options.junior { junior.suits_juniors(made.clues) }
 
   var pictures = List<Picture>()
   if options.svg is some(file) {
@@ -117,7 +121,6 @@ fn publish(made: Puzzle, origin: Origin, options: Options) -> u8 {
   var text = text_sheet.puzzle_text(made)
   if options.key { text += "\n" + text_sheet.key_text(made, origin) }
   io.with_stdout(add => add(text))
-  0
 }
 
 fn refuse(code: u8, reason: Str) -> u8 {
@@ -127,7 +130,7 @@ fn refuse(code: u8, reason: Str) -> u8 {
 fn main() -> u8 {
   options = cli.read<Options>("crossnumber") catch e { return cli.report(e) }
   run(options) catch e {
-    match e {
+    return match e {
       io.Error(error) => io.report(1, "crossnumber: {error}")
       Overlap(overlap) => cli.report(cli.invalid("crossnumber", overlap.reason))
       BadLine(bad) => refuse(2, "line {bad.number}: {bad.reason}")
@@ -136,4 +139,6 @@ fn main() -> u8 {
       NoJuniorSheet(clash) => refuse(3, "no junior sheet: once reworded, {clash.refusal.reason()}")
     }
   }
+
+  0
 }

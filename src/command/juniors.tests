@@ -61,7 +61,7 @@ test "a fresh seed always has a junior sheet, and is the only one reported" with
       outcome = run_command("-n 3 -g hard -k --junior")
       seed = reported_seed(outcome)
       senior = setter.make(3, :hard, seed)
-      made = junior.reword(senior, :hard)
+      made = junior.reword(senior, :hard).made
       origin: Origin = if made == senior { :seed(seed) } else { :reworded(seed, :hard) }
       expect outcome.exit_code == 0
       expect outcome.stdout == "{text_sheet.puzzle_text(made)}\n{text_sheet.key_text(made, origin)}"
