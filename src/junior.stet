@@ -2,9 +2,10 @@
 import ./clues { Clue }
 import ./grades { Grade }
 import ./grid { Filling }
-import ./puzzle { Puzzle }
-import ./vetting { Refusal }
 import ./numbers
+import ./puzzle { Puzzle }
+import ./refusals { Refusal }
+import ./vetting
 
 // The new clues break a rule that the seniors' kept.
 pub data NoJuniorSheet { refusal: Refusal }

@@ -11,12 +11,13 @@ import ./junior { NoJuniorSheet, Rewording }
 import ./overlaps { Overlap }
 import ./puzzle { Puzzle, rearrange_truly }
 import ./puzzle_file { MissingClue }
+import ./refusals { Refusal }
 import ./saving { Picture }
 import ./setter
 import ./svg_key
 import ./svg_puzzle
 import ./text_sheet
-import ./vetting { Refusal }
+import ./vetting
 
 // Makes a crossword whose answers are numbers, or checks one from a file, and prints it.
 data Options {

@@ -1,95 +1,17 @@
 // Decides whether a grid and clues that came from outside make a puzzle, and if not, why not.
-import ./attack { Attack }
+import ./attack
 import ./clues { Clue }
 import ./decoys { Decoy }
+import ./filling_search
 import ./grades { Grade }
 import ./grid { Entry, Filling, Grid }
-import ./numbers { Number }
-import ./puzzle { Puzzle, needs_crossings, works, works_apart }
+import ./puzzle { Puzzle, works_apart }
+import ./refusals { Refusal, has_decoy, is_first_given_away }
 import ./search
-import ./ties { Answers, Budget, Lists, OutOfBudget, Tie }
+import ./ties { Answers, Budget, OutOfBudget, Tie }
 
 // How many numbers the searches may look at, in all. README.md gives this too.
 const search_limit = 1_000_000_000
-
-pub type Refusal =
-  | no_filling
-  | several_fillings(Entry, Number, Number)
-  | given_away(Entry)
-  | unfinished(Grade, List<Entry>)
-  | too_hard
-  | not_rearranged(Entry, Entry)
-
-pub fn Refusal.reason(self) -> Text {
-  match self {
-    :no_filling => "no filling works"
-    :several_fillings(entry, smaller, larger) =>
-      "more than one filling works: {entry.name()} can be {smaller} or {larger}"
-    :given_away(entry) => "the clues give away {entry.name()}"
-    :unfinished(grade, open) =>
-      "lists of {grade.limit} can't finish it: {open.map(entry => entry.name()).join(", ")}"
-    :too_hard => "too hard to check"
-    :not_rearranged(entry, other) => "{entry.name()} is the same as {other.name()}, not rearranged"
-  }
-}
-
-// What each refusal says, or takes for granted by coming after the others. Which entries the
-// reader's steps leave open isn't covered.
-pub spec fn Refusal.is_true_of(self, clues: [Clue]) -> Bool {
-  match self {
-    :no_filling => every filling: Filling { not works(filling, clues) }
-    :several_fillings(entry, smaller, larger) =>
-      smaller < larger and can_be(entry, smaller, clues) and can_be(entry, larger, clues)
-    :given_away(entry) => any solution: Filling {
-      is_only_filling(solution, clues) and is_first_given_away(entry, clues, solution)
-    }
-    :unfinished(_, _) => any solution: Filling {
-      is_only_filling(solution, clues) and needs_crossings(clues, solution)
-    }
-    :too_hard => true
-    :not_rearranged(entry, other) => any solution: Filling {
-      is_only_filling(solution, clues) and is_first_not_rearranged(entry, other, clues, solution)
-    }
-  }
-}
-
-spec fn can_be(entry: Entry, answer: Number, clues: [Clue]) -> Bool {
-  any filling: Filling { works(filling, clues) and entry.read(filling) == answer }
-}
-
-spec fn is_only_filling(solution: Filling, clues: [Clue]) -> Bool {
-  works(solution, clues) and every other: Filling {
-    if works(other, clues) {
-      every clue in clues { clue.entry.read(other) == clue.entry.read(solution) }
-    }
-  }
-}
-
-spec fn is_first_given_away(entry: Entry, clues: [Clue], solution: Filling) -> Bool {
-  not has_decoy(entry, clues, solution) and any at in 0..clues.size {
-    clues[at].entry == entry
-      and every earlier in clues[..at] { has_decoy(earlier.entry, clues, solution) }
-  }
-}
-
-spec fn is_first_not_rearranged(
-  entry: Entry,
-  other: Entry,
-  clues: [Clue],
-  solution: Filling,
-) -> Bool {
-  entry.read(solution) == other.read(solution) and any at in 0..clues.size {
-    clues[at].entry == entry
-      and clues[at].rule == :linked(:rearranged, other)
-      and puzzle.rearrange_truly(clues[..at], solution)
-  }
-}
-
-spec fn has_decoy(entry: Entry, clues: [Clue], solution: Filling) -> Bool {
-  any decoy: Decoy {
-    works_apart(decoy, clues) and decoy.answer(entry) != entry.read(solution)
-  }
-}
 
 // Every entry that's mentioned has a clue of its own.
 fn is_complete(clues: [Clue]) -> Bool {
@@ -115,7 +37,8 @@ pub fn vet(shape: Grid, clues: [Clue], highest: Grade, limit: Int = search_limit
   // reader has filled the grid, and the setter found its decoys in the same way.
   var budget = Budget { left: limit }
   (solution, found) = {
-    filling = only_filling(clues, lists_left(clues, reached), edit budget)
+    lists = filling_search.lists_left(clues, reached)
+    filling = filling_search.only_filling(clues, lists, edit budget)
     (filling, decoys.find(clues, filling) else search_for_decoys(clues, filling, edit budget))
   } catch OutOfBudget(_) {
     fail Refusal.too_hard
@@ -144,74 +67,6 @@ pub fn check_rearrangements(made: Puzzle) {
       fail Refusal.not_rearranged(clue.entry, other)
     }
   }
-}
-
-// Returns the numbers that the reader's steps leave room for in each entry.
-fn lists_left(clues: [Clue], reached: Attack) -> Lists {
-  claim every filling: Filling {
-    if works(filling, clues) and reached.sheet.allows(filling) {
-      Answers.filled(filling).are_in(result)
-    }
-  }
-
-  var lists = search.full_lists(clues.map(clue => clue.entry))
-  for clue in clues {
-    invariant every filling: Filling {
-      if works(filling, clues) and reached.sheet.allows(filling) {
-        Answers.filled(filling).are_in(lists)
-      }
-    }
-
-    lists[clue.entry].retain(number => reached.sheet.has_room_for(clue.entry, number))
-  }
-
-  lists
-}
-
-fn only_filling(clues: [Clue], take lists: Lists, edit budget: Budget) -> Filling {
-  proved require every filling: Filling {
-    if works(filling, clues) { Answers.filled(filling).are_in(lists) }
-  }
-
-  claim if succeeds { is_only_filling(result, clues) }
-  claim if fails Refusal(refusal) { refusal.is_true_of(clues) }
-
-  entries = clues.map(clue => clue.entry)
-  all_ties = clues.map(clue => Tie.clue(clue)) + ties.crossings(entries)
-  match search.solutions(all_ties, lists, 2, edit budget) {
-    [] => fail Refusal.no_filling
-    [only] => filling_of(only, clues)
-    [first, second, ..] => {
-      (one, other) = (filling_of(first, clues), filling_of(second, clues))
-      entry = entries.first_where(entry => entry.read(one) != entry.read(other))
-        else panic("no solution is found twice")
-      (a, b) = (entry.read(one), entry.read(other))
-      fail Refusal.several_fillings(entry, min(a, b), max(a, b))
-    }
-  }
-}
-
-fn filling_of(solved: Lists, clues: [Clue]) -> Filling {
-  claim works(result, clues)
-  claim every clue in clues { solved.get(clue.entry) is some([_]) }
-
-  var filling: Filling = [0; grid.square_count]
-  for clue in clues {
-    for place, square in clue.entry.squares() {
-      filling[square] = clue.entry.digit(solved[clue.entry][0], place)
-    }
-  }
-
-  // It's proved that the search overlooks nothing, but not that what it finds is right.
-  if not clues.all(
-    clue => solved[clue.entry].size == 1
-      and clue.is_true_of(filling)
-      and filling[clue.entry.first] != 0
-  ) {
-    panic("the search only finds fillings that work")
-  }
-
-  filling
 }
 
 // Unlike `decoys.find`, this overlooks none, so it can tell which entry is given away.
