@@ -1,6 +1,6 @@
 // A contestant who has only the printed page. They read the grid and the clues back from the text,
 // and work out what each clue means in their own way, with none of the program's code.
-import ./decoys
+import ./decoy_search
 import ./drawing
 import ./explain { Origin }
 import ./grades { Grade }
@@ -378,7 +378,7 @@ fn follow_key(key: Str, questions: [Question], limit: Int) -> Paper {
 // The program suggests other answers, and the contestant holds them to the printed clues.
 fn expect_nothing_given_away(made: Puzzle, questions: [Question], answers: Answers) {
   var varied = Set<Text>()
-  for decoy in decoys.find(made.clues, made.solution) else [] {
+  for decoy in decoy_search.find_quickly(made.clues, made.solution) else [] {
     others = Map.of(made.shape.entries, entry => (entry.name(), Int(decoy.answer(entry))))
     for question in questions {
       changed = ([question.name] + question.mentions).any(name => others[name] != answers[name])

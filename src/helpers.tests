@@ -2,7 +2,7 @@
 // a block and a digit in other squares.
 import ./attack
 import ./clues { Clue }
-import ./decoys
+import ./decoy_search
 import ./grid { Entry, Filling, Grid }
 import ./puzzle { Puzzle }
 import ./worksheet { Move, Worksheet }
@@ -43,7 +43,7 @@ pub fn ring_clues() -> List<Clue> {
 
 pub fn ring_puzzle() -> Puzzle {
   moves = attack.explore(ring_clues(), 6).steps.map(step => step.move)
-  found = decoys.find(ring_clues(), filling_of(ring_rows)) else []
+  found = decoy_search.find_quickly(ring_clues(), filling_of(ring_rows)) else []
   Puzzle.checked(grid_of(ring_rows), :easy, ring_clues(), filling_of(ring_rows), moves, found)
 }
 

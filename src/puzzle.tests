@@ -1,9 +1,10 @@
+import ./decoy_search
 import ./helpers { filling_of, grid_of, ring_clues, ring_rows }
 
 fn moves_for(clues: [Clue]) -> List<Move> { attack.explore(clues, 24).steps.map(step => step.move) }
 
 fn check(clues: [Clue], moves: [Move], rows: [Str] = ring_rows, grade: Grade = :easy) -> Int {
-  found = decoys.find(clues, filling_of(rows)) else []
+  found = decoy_search.find_quickly(clues, filling_of(rows)) else []
   Puzzle.checked(grid_of(rows), grade, clues, filling_of(rows), moves, found).steps.size
 }
 
@@ -48,7 +49,8 @@ test "an attack with no first step is refused" {
 
 test "decoys count only if they fit the clues, and vary every entry" {
   solution = filling_of(ring_rows)
-  found = decoys.find(ring_clues(), solution) else panic("the ring needs its crossings")
+  found =
+    decoy_search.find_quickly(ring_clues(), solution) else panic("the ring needs its crossings")
   expect vary_every_entry(found, ring_clues(), solution)
   expect not vary_every_entry(found[1..], ring_clues(), solution)
 

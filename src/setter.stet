@@ -6,7 +6,7 @@ import random
 import ./attack { Attack }
 import ./catalog { Offer }
 import ./clues { Clue }
-import ./decoys
+import ./decoy_search
 import ./fill
 import ./grades { Grade }
 import ./grid { Filling, Grid, Side }
@@ -27,7 +27,7 @@ pub fn make(side: Side, grade: Grade, seed: Int) -> Puzzle {
     solution = fill.fill(shape, grade, edit rng)
     clues = choose_clues(shape, solution, grade, edit rng) else continue
     moves = attack.essential_moves(attack.explore(clues, grade.limit), clues, grade.limit)
-    found = decoys.find(clues, solution) else panic("a sound draft has decoys")
+    found = decoy_search.find_quickly(clues, solution) else panic("a sound draft has decoys")
     return Puzzle.checked(shape, grade, clues, solution, moves, found) catch flaw {
       panic("the setter only proposes puzzles that keep the rules: {flaw.name}")
     }
@@ -100,7 +100,7 @@ fn judge(take picks: List<Offer>, solution: Filling, grade: Grade, budget: Int) 
   if not open_entries.is_empty() { broken_count += 1 }
   if cost + broken_rule_cost * broken_count > budget { return none }
   if open_entries.is_empty() and is_too_easy(clues, grade) { broken_count += 1 }
-  if decoys.find(clues, solution) is none { broken_count += 2 }
+  if decoy_search.find_quickly(clues, solution) is none { broken_count += 2 }
 
   cost += broken_rule_cost * broken_count
   if cost > budget { return none }

@@ -1,6 +1,8 @@
 import ./helpers { filling_of, ring_clues, ring_rows }
 
-fn need_crossings(clues: [Clue], filling: Filling) -> Bool { find(clues, filling) is not none }
+fn need_crossings(clues: [Clue], filling: Filling) -> Bool {
+  find_quickly(clues, filling) is not none
+}
 
 test "clues that each have several answers need the crossings" {
   expect need_crossings(ring_clues(), filling_of(ring_rows))
