@@ -5,8 +5,8 @@ import ./reasoning
 import ./worksheet { Move, Step, Worksheet }
 
 // Some steps from an empty grid, and the worksheet that they leave.
-pub type Attack { pub readonly steps: List<Step>, pub readonly sheet: Worksheet }
-  claim @sheet.history == @steps
+pub type Attack { pub readonly steps: List<Step>, pub readonly worksheet: Worksheet }
+  claim @worksheet.history == @steps
 
 // Makes each move in turn. Returns none if one of them can't be made.
 pub fn follow(clues: [Clue], moves: [Move], limit: Size) -> Attack? {
@@ -24,41 +24,41 @@ pub fn follow(clues: [Clue], moves: [Move], limit: Size) -> Attack? {
     if result is some(attack)
         and (every clue in clues { filling[clue.entry.first] != 0 })
         and (every move in moves { move.is_valid_for(filling) }) {
-      attack.sheet.allows(filling)
+      attack.worksheet.allows(filling)
         and every step in attack.steps { step.kept.has(step.move.entry.read(filling)) }
     }
   }
 
-  var steps = List<Step>(), sheet = blank_sheet(clues)
+  var steps = List<Step>(), worksheet = blank_worksheet(clues)
   for move in moves {
-    invariant sheet.entries == clues.map(clue => clue.entry) and sheet.history == steps
+    invariant worksheet.entries == clues.map(clue => clue.entry) and worksheet.history == steps
 
-    step = try sheet.consider(move, limit)
-    sheet.record(step)
+    step = try worksheet.consider(move, limit)
+    worksheet.record(step)
     steps.push(step)
   }
 
-  Attack { steps, sheet }
+  Attack { steps, worksheet: worksheet }
 }
 
-fn blank_sheet(clues: [Clue]) -> Worksheet { Worksheet.new(clues.map(clue => clue.entry)) }
+fn blank_worksheet(clues: [Clue]) -> Worksheet { Worksheet.new(clues.map(clue => clue.entry)) }
 
 pub fn Attack.solves(self, clues: [Clue]) -> Bool {
   claim every one: Filling {
     every other: Filling {
-      if result and @sheet.allows(one) and @sheet.allows(other) {
+      if result and @worksheet.allows(one) and @worksheet.allows(other) {
         every clue in clues { clue.entry.read(one) == clue.entry.read(other) }
       }
     }
   }
 
   claim every filling: Filling {
-    if result and @sheet.allows(filling) {
+    if result and @worksheet.allows(filling) {
       every clue in clues { reasoning.fills(@steps, clue.entry, filling) }
     }
   }
 
-  clues.all(clue => @sheet.is_settled(clue.entry))
+  clues.all(clue => @worksheet.is_settled(clue.entry))
 }
 
 // A move, and where it would lead. That's only worked out again when something near it has changed.
@@ -85,32 +85,32 @@ spec fn keep(prospects: [Prospect], filling: Filling) -> Bool {
 pub fn explore(clues: [Clue], limit: Size) -> Attack {
   // No filling that satisfies the clues is lost on the way.
   claim every filling: Filling {
-    if satisfies(filling, clues) { result.sheet.allows(filling) }
+    if satisfies(filling, clues) { result.worksheet.allows(filling) }
   }
 
   var prospects = all_moves(clues).map(move => Prospect { move })
-  var steps = List<Step>(), sheet = blank_sheet(clues)
+  var steps = List<Step>(), worksheet = blank_worksheet(clues)
   loop {
     invariant every filling: Filling {
-      if satisfies(filling, clues) { sheet.allows(filling) and keep(prospects, filling) }
+      if satisfies(filling, clues) { worksheet.allows(filling) and keep(prospects, filling) }
     }
 
     for edit prospect in prospects {
       if not prospect.is_stale { continue }
-      prospect.step = useful_step(sheet, prospect.move, limit)
+      prospect.step = useful_step(worksheet, prospect.move, limit)
       prospect.is_stale = false
     }
 
     best = prospects.find_min_by(prospect => effort(prospect.step)) else break
     step = prospects[best].step.take() else break
-    sheet.record(step)
+    worksheet.record(step)
     steps.push(step)
     for edit prospect in prospects {
       if depends_on(prospect.move, step.move.entry) { prospect.is_stale = true }
     }
   }
 
-  Attack { steps, sheet }
+  Attack { steps, worksheet: worksheet }
 }
 
 // Moves with no clue come first, so that a clue is only called on where it helps.
@@ -125,8 +125,8 @@ fn all_moves(clues: [Clue]) -> List<Move> {
     + clues.flat_map(clue => clue.entries().map(entry => Move { entry, clue }))
 }
 
-fn useful_step(sheet: Worksheet, move: Move, limit: Size) -> Step? {
-  step = try sheet.consider(move, limit)
+fn useful_step(worksheet: Worksheet, move: Move, limit: Size) -> Step? {
+  step = try worksheet.consider(move, limit)
   if step.starts_list or step.kept.size < step.listed.size { step } else { none }
 }
 

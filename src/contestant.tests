@@ -7,7 +7,7 @@ import ./grades { Grade }
 import ./puzzle { Puzzle }
 import ./setter
 import ./svg_key
-import ./text_sheet
+import ./printout
 import ./transcript
 
 pub type Cell = (Int, Int)
@@ -453,9 +453,9 @@ pub fn solve_and_follow_key(
   grade: Grade,
   origin: Origin,
 ) -> (List<Question>, Answers) {
-  sheet = text_sheet.puzzle_text(made)
-  questions = read_questions(sheet)
-  key = text_sheet.key_text(made, origin)
+  text = printout.puzzle_text(made)
+  questions = read_questions(text)
+  key = printout.key_text(made, origin)
   answers = key_answers(key, questions)
   lists = first_lists(questions)
   for question in questions {
@@ -470,8 +470,8 @@ pub fn solve_and_follow_key(
     :hard => 24
   }
 
-  expect sheet.contains("you never need to list more than {limit} candidates")
-  expect sheet.lines().count(line => line.starts_with("|")) == 2 * side
+  expect text.contains("you never need to list more than {limit} candidates")
+  expect text.lines().count(line => line.starts_with("|")) == 2 * side
   paper = follow_key(key, questions, limit)
   for question in questions {
     expect paper.digits_of(question) == "{answers[question.name]}"

@@ -10,7 +10,7 @@ import ./helpers { left_open }
 import ./puzzle { Puzzle }
 import ./puzzle_file
 import ./setter
-import ./text_sheet
+import ./printout
 import ./vetting
 
 // Most of the new clues are true, and the rest give any digit sum.
@@ -25,7 +25,7 @@ fn edited_text(made: Puzzle, edit rng: random.Rng) -> Text {
       rng.choice(if rng.chance(0.85) { offers } else { anything }) else panic("there are some")
   }
 
-  var text = "{text_sheet.puzzle_text(made).cut_text("Across\n").0}"
+  var text = "{printout.puzzle_text(made).cut_text("Across\n").0}"
   for direction in Direction.all {
     text += "{direction.title}\n"
     for clue in clues.filter(clue => clue.entry.direction == direction) {

@@ -14,7 +14,7 @@ pub fn grade_note(made: Puzzle) -> Text {
   "{made.grade.title}: you never need to list more than {made.grade.limit} candidates at a time."
 }
 
-// Where a puzzle came from. A seed's junior sheet has a grade of its own, so it takes the seniors'
+// Where a puzzle came from. A seed's junior puzzle has a grade of its own, so it takes the seniors'
 // grade to make it again.
 pub type Origin = file | seed(Int) | reworded(seed: Int, seniors: Grade)
 

@@ -11,7 +11,7 @@ import ./ties { Answers, Budget, Lists, Tie }
 // Returns the numbers that the reader's steps leave room for in each entry.
 pub fn lists_left(clues: [Clue], reached: Attack) -> Lists {
   claim every filling: Filling {
-    if works(filling, clues) and reached.sheet.allows(filling) {
+    if works(filling, clues) and reached.worksheet.allows(filling) {
       Answers.filled(filling).are_in(result)
     }
   }
@@ -19,12 +19,12 @@ pub fn lists_left(clues: [Clue], reached: Attack) -> Lists {
   var lists = search.full_lists(clues.map(clue => clue.entry))
   for clue in clues {
     invariant every filling: Filling {
-      if works(filling, clues) and reached.sheet.allows(filling) {
+      if works(filling, clues) and reached.worksheet.allows(filling) {
         Answers.filled(filling).are_in(lists)
       }
     }
 
-    lists[clue.entry].retain(number => reached.sheet.has_room_for(clue.entry, number))
+    lists[clue.entry].retain(number => reached.worksheet.has_room_for(clue.entry, number))
   }
 
   lists

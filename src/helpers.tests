@@ -51,17 +51,17 @@ pub fn ring_puzzle() -> Puzzle {
 // and again, in case the search for an attack overlooks one.
 pub fn left_open(clues: [Clue], limit: Int) -> List<Entry> {
   entries = clues.map(clue => clue.entry)
-  var sheet = Worksheet.new(entries), has_moved = true
+  var worksheet = Worksheet.new(entries), has_moved = true
   while has_moved {
     has_moved = false
     for entry in entries {
       for move in [Move { entry, clue: none }] + clues.map(clue => Move { entry, clue }) {
-        step = sheet.consider(move, limit) else continue
+        step = worksheet.consider(move, limit) else continue
         if step.starts_list or step.kept.size < step.listed.size { has_moved = true }
-        sheet.record(step)
+        worksheet.record(step)
       }
     }
   }
 
-  entries.filter(entry => entry.squares().any(square => sheet.options(square) > 1))
+  entries.filter(entry => entry.squares().any(square => worksheet.options(square) > 1))
 }

@@ -1,4 +1,5 @@
-// Rewords a puzzle for contestants who haven't met triangular or Fibonacci numbers.
+// Rewords a puzzle for contestants who haven't met triangular or Fibonacci numbers. The result is a
+// junior puzzle here, and a "junior sheet" in what the user reads.
 import ./clues { Clue }
 import ./grades { Grade }
 import ./grid { Filling }
@@ -8,7 +9,7 @@ import ./refusals { Refusal }
 import ./vetting
 
 // The new clues break a rule that the seniors' kept.
-pub data NoJuniorSheet { refusal: Refusal }
+pub data NoJuniorPuzzle { refusal: Refusal }
 
 // The juniors' puzzle, and whether any of its clues differs from the seniors'.
 pub data Rewording { made: Puzzle, is_changed: Bool }
@@ -50,7 +51,7 @@ pub fn reword(senior: Puzzle, highest: Grade) -> Rewording {
   claim if succeeds { result.is_changed == (result.made.clues != senior.clues) }
 
   // A refusal is true of the new clues, which the seniors' answers always fit.
-  claim if fails NoJuniorSheet(clash) {
+  claim if fails NoJuniorPuzzle(clash) {
     clash.refusal is not :no_filling and any clues: List<Clue> {
       are_reworded(clues, senior) and clash.refusal.is_true_of(clues)
     }
@@ -58,7 +59,7 @@ pub fn reword(senior: Puzzle, highest: Grade) -> Rewording {
 
   clues = senior.clues.map(clue => reworded(clue, senior.solution))
   if clues == senior.clues { return Rewording { made: senior, is_changed: false } }
-  made = vetting.vet(senior.shape, clues, highest) catch refusal { fail NoJuniorSheet { refusal } }
+  made = vetting.vet(senior.shape, clues, highest) catch refusal { fail NoJuniorPuzzle { refusal } }
   Rewording { made, is_changed: true }
 }
 

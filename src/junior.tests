@@ -3,10 +3,10 @@ import ./editor
 import ./explain { Origin }
 import ./puzzle_file
 import ./setter
-import ./text_sheet
+import ./printout
 import ./transcript
 
-// Returns the junior sheet's grade, or the reason that there's none.
+// Returns the junior puzzle's grade, or the reason that there's none.
 fn verdict(senior: Puzzle, highest: Grade) -> Text {
   made = reword(senior, highest).made catch e { return e.refusal.reason() }
   made.grade.name
@@ -14,8 +14,8 @@ fn verdict(senior: Puzzle, highest: Grade) -> Text {
 
 // The organizer rewords the seniors' printed page by hand, from their key.
 fn reworded_by_hand(senior: Puzzle) -> Text {
-  var page = text_sheet.puzzle_text(senior)
-  for line in text_sheet.key_text(senior, :file).lines() {
+  var page = printout.puzzle_text(senior)
+  for line in printout.key_text(senior, :file).lines() {
     (printed, some(answer)) = line.cut_text(" number = ") else continue
     (before, some(after)) = page.cut_text("{printed} number\n") else panic("it's on the page")
     total = answer.bytes.sum(byte => Int(byte) - 48)
@@ -26,10 +26,10 @@ fn reworded_by_hand(senior: Puzzle) -> Text {
 }
 
 // Returns the verdict's first word, or "same" if there was nothing to reword.
-fn expect_due_sheet(side: Int, grade: Grade, seed: Int) -> Text {
+fn expect_due_rewording(side: Int, grade: Grade, seed: Int) -> Text {
   senior = setter.make(side, grade, seed)
   page = reworded_by_hand(senior)
-  if page == text_sheet.puzzle_text(senior) {
+  if page == printout.puzzle_text(senior) {
     expect reword(senior, grade) == Rewording { made: senior, is_changed: false }
     return "same"
   }
@@ -46,10 +46,10 @@ fn expect_due_sheet(side: Int, grade: Grade, seed: Int) -> Text {
   (printed, answers) = contestant.solve_and_follow_key(made, side, made.grade, origin)
   expect printed == questions
   expect answers == contestant.key_answers(
-    text_sheet.key_text(senior, :seed(seed)),
-    contestant.read_questions(text_sheet.puzzle_text(senior)),
+    printout.key_text(senior, :seed(seed)),
+    contestant.read_questions(printout.puzzle_text(senior)),
   )
-  key = text_sheet.key_text(made, origin).lower_ascii()
+  key = printout.key_text(made, origin).lower_ascii()
   expect not key.contains("triangular") and not key.contains("fibonacci")
   transcript.expect_puzzle_matches_text(made)
   _ = transcript.expect_key_matches_text(made, origin)
@@ -60,7 +60,7 @@ test "seeds meet with every verdict, and each is the one that the contestant fin
   set_time_limit(120s)
   var verdicts = Set<Text>()
   for seed in 0..10 {
-    for grade in [Grade.medium, :hard] { verdicts.add(expect_due_sheet(3, grade, seed)) }
+    for grade in [Grade.medium, :hard] { verdicts.add(expect_due_rewording(3, grade, seed)) }
   }
 
   expect verdicts.keys().sorted() == ["easy", "hard", "lists", "medium", "more", "same", "the"]
@@ -71,13 +71,13 @@ test "any seed's rewording gets the verdict that the contestant finds due" (
   grade: Grade,
 ) {
   set_time_limit(120s)
-  _ = expect_due_sheet(3, grade, seed)
+  _ = expect_due_rewording(3, grade, seed)
 }
 
 test "larger puzzles, with answers of four digits, are reworded at the grade that's due" {
   set_time_limit(120s)
-  expect expect_due_sheet(4, :medium, 19) == "easy"
-  expect expect_due_sheet(5, :hard, 10) == "hard"
+  expect expect_due_rewording(4, :medium, 19) == "easy"
+  expect expect_due_rewording(5, :hard, 10) == "hard"
 }
 
 test "the grade can drop by two" { expect verdict(setter.make(3, :hard, 17), :hard) == "easy" }

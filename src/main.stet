@@ -7,7 +7,7 @@ import ./explain { Origin }
 import ./grades { Grade }
 import ./grid { Side }
 import ./grid_reader { BadLine }
-import ./junior { NoJuniorSheet, Rewording }
+import ./junior { NoJuniorPuzzle, Rewording }
 import ./overlaps { Overlap }
 import ./puzzle { Puzzle, rearrange_truly }
 import ./puzzle_file { MissingClue }
@@ -16,7 +16,7 @@ import ./saving { Picture }
 import ./setter
 import ./svg_key
 import ./svg_puzzle
-import ./text_sheet
+import ./printout
 import ./vetting
 
 // Makes a crossword whose answers are numbers, or checks one from a file, and prints it.
@@ -36,14 +36,14 @@ Options is cli.Cli {
 }
 
 // Nothing that's printed or drawn calls an answer a rearrangement of an equal one.
-claim before text_sheet.puzzle_text(made) { rearrange_truly(made.clues, made.solution) }
-claim before text_sheet.key_text(made, _) { rearrange_truly(made.clues, made.solution) }
+claim before printout.puzzle_text(made) { rearrange_truly(made.clues, made.solution) }
+claim before printout.key_text(made, _) { rearrange_truly(made.clues, made.solution) }
 claim before svg_puzzle.picture(made) { rearrange_truly(made.clues, made.solution) }
 claim before svg_key.picture(made, _) { rearrange_truly(made.clues, made.solution) }
 
 fn run(options: Options) {
   // A key isn't even made unless it's asked for, so it can't reach the contestants by accident.
-  claim if not options.key { text_sheet.key_text never called }
+  claim if not options.key { printout.key_text never called }
   claim if options.key_svg is none { svg_key.picture never called }
 
   overlaps.check_before_saving(options.svg?.path(), options.key_svg?.path(), options.from?.path())
@@ -60,12 +60,12 @@ fn choose_puzzle(options: Options) -> (Puzzle, Origin) {
   if options.from is some(file) { return from_file(file.path(), options) }
   if options.seed is some(seed) { return from_seed(seed, options) }
 
-  // Any seed will do, so one that has no junior sheet is passed over, and never reported. Without
+  // Any seed will do, so one that has no junior puzzle is passed over, and never reported. Without
   // --junior the first is sure to do, so it's reported at once, ahead of the slow part.
   loop {
     seed = Random.below(fresh_seed_count)
     if not options.junior { report_seed(seed) }
-    chosen = from_seed(seed, options) catch NoJuniorSheet(_) { continue }
+    chosen = from_seed(seed, options) catch NoJuniorPuzzle(_) { continue }
     if options.junior { report_seed(seed) }
     return chosen
   }
@@ -119,8 +119,8 @@ fn publish(made: Puzzle, origin: Origin, options: Options) {
 
   saving.save_together(pictures)
 
-  var text = text_sheet.puzzle_text(made)
-  if options.key { text += "\n" + text_sheet.key_text(made, origin) }
+  var text = printout.puzzle_text(made)
+  if options.key { text += "\n" + printout.key_text(made, origin) }
   io.with_stdout(add => add(text))
 }
 
@@ -137,7 +137,7 @@ fn main() -> u8 {
       BadLine(bad) => refuse(2, "line {bad.number}: {bad.reason}")
       MissingClue(missing) => refuse(2, "{missing.entry.name()} has no clue")
       Refusal(refusal) => refuse(3, refusal.reason())
-      NoJuniorSheet(clash) => refuse(3, "no junior sheet: once reworded, {clash.refusal.reason()}")
+      NoJuniorPuzzle(clash) => refuse(3, "no junior sheet: once reworded, {clash.refusal.reason()}")
     }
   }
 

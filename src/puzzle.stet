@@ -114,7 +114,7 @@ pub fn Puzzle.checked(
   if not moves.all(move => is_fair(move, shape, clues)) { fail Flaw.unfair_move }
   worked = attack.follow(clues, moves, grade.limit) else fail Flaw.unfair_move
   prove every other: Filling {
-    if works(other, clues) { worked.sheet.allows(other) }
+    if works(other, clues) { worked.worksheet.allows(other) }
   } by {
     prove every move in moves { move.is_valid_for(other) }
   }

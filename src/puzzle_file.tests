@@ -2,7 +2,7 @@ import ./grades { Grade }
 import ./helpers { grid_of, ring_clues, ring_puzzle, ring_rows }
 import ./samples { expected, ring }
 import ./setter
-import ./text_sheet
+import ./printout
 
 type Reading = puzzle(Proposal) | fault(Text)
 
@@ -20,7 +20,7 @@ fn reading(text: Str, title: Str = "") -> Reading {
 
 test "a printed puzzle reads back as its grid and clues, with or without its key" {
   made = setter.make(each(3, 5), each(Grade.all), 3)
-  text = text_sheet.puzzle_text(made) + each("", "\n{text_sheet.key_text(made, :seed(3))}")
+  text = printout.puzzle_text(made) + each("", "\n{printout.key_text(made, :seed(3))}")
   expect read(text) == Proposal { shape: made.shape, clues: made.clues }
 }
 
@@ -119,7 +119,7 @@ test "underlined titles change nothing in how a file is read, slips and all" (
 ) {
   set_time_limit(120s)
   above = title.text() + (subtitle?.text() else "")
-  good: Text = if is_boxed { text_sheet.puzzle_text(ring_puzzle()) } else { ring }
+  good: Text = if is_boxed { printout.puzzle_text(ring_puzzle()) } else { ring }
   for text in [good] + slips(good) {
     // That makes the grid's first row an underline of the note, which the next test covers.
     if not above.ends_with("\n\n") and text.starts_with("...\n\n") { continue }
@@ -174,7 +174,7 @@ test "an underline in the key doesn't hide the puzzle above it" {
 }
 
 test "a no-break space anywhere in a file is read as an ordinary one would be" {
-  puzzle: Text = each(ring, text_sheet.puzzle_text(ring_puzzle()))
+  puzzle: Text = each(ring, printout.puzzle_text(ring_puzzle()))
   text = "Cup\n###\n\n{puzzle}\nKEY\nNotes"
   for at in 0..=text.size {
     (before, after) = (text[..at], text[at..])

@@ -92,8 +92,9 @@ fn judge(take picks: List<Offer>, solution: Filling, grade: Grade, budget: Int) 
   cost += idle_clue_cost * clues.count(clue => not found.steps.any(step => step.move.clue == clue))
   var open_entries = List<Int>()
   for at, clue in clues {
-    if not found.sheet.is_settled(clue.entry) { open_entries.push(at) }
-    cost += open_digit_cost * clue.entry.squares().sum(square => found.sheet.options(square) - 1)
+    if not found.worksheet.is_settled(clue.entry) { open_entries.push(at) }
+    cost += open_digit_cost
+      * clue.entry.squares().sum(square => found.worksheet.options(square) - 1)
   }
 
   // An unsolved draft counts as a broken rule, and so does one that belongs in an easier grade.

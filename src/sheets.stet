@@ -1,4 +1,5 @@
-// Decides which parts of the key go on which sheet, and in which column.
+// Decides which parts of the key go on which sheet, and in which column. A sheet is one A4 page
+// of the key's picture.
 import ./svg_page { Block }
 
 // The blocks at the top are as wide as the sheet, and the two columns go under them.

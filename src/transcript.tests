@@ -8,7 +8,7 @@ import ./puzzle_file
 import ./setter
 import ./svg_key
 import ./svg_puzzle
-import ./text_sheet
+import ./printout
 import ./vetting
 
 fn words_of(writings: [Writing]) -> List<Text> { writings.map(writing => writing.words) }
@@ -156,7 +156,7 @@ pub fn expect_puzzle_matches_text(made: Puzzle) {
     + [""]
     + grid_lines(page)
     + clue_lines(page, grid_bottom(page), page.height)
-  expect lines.join("\n") + "\n" == text_sheet.puzzle_text(made)
+  expect lines.join("\n") + "\n" == printout.puzzle_text(made)
   expect head[1].lower_ascii() == made.grade.name
 
   // There's nothing on the page besides, such as a digit in a corner or beside the grid.
@@ -202,7 +202,7 @@ pub fn expect_key_matches_text(made: Puzzle, origin: Origin) -> List<Drawing> {
     }
   }
 
-  expect lines.join("\n") + "\n" == text_sheet.key_text(made, origin)
+  expect lines.join("\n") + "\n" == printout.key_text(made, origin)
   sheets
 }
 

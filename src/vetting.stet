@@ -51,7 +51,7 @@ pub fn vet(shape: Grid, clues: [Clue], highest: Grade, limit: Int = search_limit
   if not puzzle.vary_every_entry(found, clues, solution) { panic("every entry was given a decoy") }
 
   // Last, it's refused if the reader's steps can't finish it.
-  open = shape.entries.filter(entry => not reached.sheet.is_settled(entry))
+  open = shape.entries.filter(entry => not reached.worksheet.is_settled(entry))
   if not open.is_empty() { fail Refusal.unfinished(highest, open) }
 
   moves = attack.essential_moves(reached, clues, grade.limit)
@@ -61,7 +61,7 @@ pub fn vet(shape: Grid, clues: [Clue], highest: Grade, limit: Int = search_limit
 }
 
 // Fails if a clue calls an answer a rearrangement of an equal one. Every other refusal comes first,
-// even a junior sheet's, so this is apart from `vet`.
+// even a junior puzzle's, so this is apart from `vet`.
 pub fn check_rearrangements(made: Puzzle) {
   claim succeeds == puzzle.rearrange_truly(made.clues, made.solution)
   claim if fails Refusal(refusal) { refusal.is_true_of(made.clues) }

@@ -19,46 +19,46 @@ test "a list is made only if it's within the limit" {
 }
 
 test "candidates that a crossing strikes out still count against the limit" {
-  var sheet = Worksheet.new([])
-  _ = sheet.play(by_own_clue("1 Across", :alone(:power_of(3))))
+  var worksheet = Worksheet.new([])
+  _ = worksheet.play(by_own_clue("1 Across", :alone(:power_of(3))))
   move = by_own_clue("1 Down", :alone(:cube))
-  expect sheet.consider(move, 4) is none
+  expect worksheet.consider(move, 4) is none
 
-  step = sheet.play(move, 5)
+  step = worksheet.play(move, 5)
   expect step.listed == [125, 216, 343, 512, 729] and step.kept == [216, 729]
 }
 
 test "a crossing writes a digit in, which shortens later lists" {
-  var sheet = Worksheet.new([])
-  _ = sheet.play(by_own_clue("1 Across", :alone(:power_of(3))))
-  expect sheet.play(by_own_clue("1 Down", :alone(:power_of(2)))).kept == [256]
-  expect sheet.is_settled(named("1 Down")) and not sheet.is_settled(named("1 Across"))
-  expect sheet.options(grid.square_at(0, 1)) == 2
+  var worksheet = Worksheet.new([])
+  _ = worksheet.play(by_own_clue("1 Across", :alone(:power_of(3))))
+  expect worksheet.play(by_own_clue("1 Down", :alone(:power_of(2)))).kept == [256]
+  expect worksheet.is_settled(named("1 Down")) and not worksheet.is_settled(named("1 Across"))
+  expect worksheet.options(grid.square_at(0, 1)) == 2
 
-  step = sheet.play(Move { entry: named("1 Across"), clue: none })
+  step = worksheet.play(Move { entry: named("1 Across"), clue: none })
   expect not step.starts_list and step.listed == [243, 729] and step.kept == [243]
-  expect sheet.play(by_own_clue("2 Down", :alone(:square))).listed == [324, 361]
+  expect worksheet.play(by_own_clue("2 Down", :alone(:square))).listed == [324, 361]
 }
 
 test "a clue that mentions another entry waits for its list, and works both ways" {
   clue = Clue { entry: named("3 Across"), rule: :linked(:times(2), named("1 Across")) }
   forward = Move { entry: named("3 Across"), clue }
-  var sheet = Worksheet.new([])
-  expect sheet.consider(forward, 24) is none
+  var worksheet = Worksheet.new([])
+  expect worksheet.consider(forward, 24) is none
 
-  _ = sheet.play(by_own_clue("1 Across", :alone(:cube)))
-  expect sheet.play(forward).listed == [250, 432, 686]
-  expect sheet.play(Move { entry: named("1 Across"), clue }).kept == [125, 216, 343]
-  expect sheet.consider(Move { entry: named("1 Down"), clue }, 24) is none
+  _ = worksheet.play(by_own_clue("1 Across", :alone(:cube)))
+  expect worksheet.play(forward).listed == [250, 432, 686]
+  expect worksheet.play(Move { entry: named("1 Across"), clue }).kept == [125, 216, 343]
+  expect worksheet.consider(Move { entry: named("1 Down"), clue }, 24) is none
 }
 
 test "the pairs that a sum needs count against the limit" {
-  var sheet = Worksheet.new([])
-  _ = sheet.play(by_own_clue("1 Across", :alone(:power_of(3))))
-  _ = sheet.play(by_own_clue("3 Across", :alone(:power_of(2))))
+  var worksheet = Worksheet.new([])
+  _ = worksheet.play(by_own_clue("1 Across", :alone(:power_of(3))))
+  _ = worksheet.play(by_own_clue("3 Across", :alone(:power_of(2))))
   move = by_own_clue("2 Down", :combined(:sum, named("1 Across"), named("3 Across")))
-  expect sheet.consider(move, 6)?.listed == [371, 499, 755, 857, 985]
-  expect sheet.consider(move, 5) is none
+  expect worksheet.consider(move, 6)?.listed == [371, 499, 755, 857, 985]
+  expect worksheet.consider(move, 5) is none
 }
 
 test "no candidate begins with zero" {
@@ -69,49 +69,52 @@ test "no candidate begins with zero" {
 test "a middle digit shortens a list of digit sums, but not a list of squares" {
   shape = grid_of(["#0#", "000", "#0#"])
   (across, down) = (shape.entries[0], shape.entries[1])
-  var sheet = Worksheet.new([])
-  _ = sheet.play(Move { entry: down, clue: Clue { entry: down, rule: :alone(:multiple_of(525)) } })
+  var worksheet = Worksheet.new([])
+  _ = worksheet.play(Move {
+    entry: down,
+    clue: Clue { entry: down, rule: :alone(:multiple_of(525)) },
+  })
 
   squares = Move { entry: across, clue: Clue { entry: across, rule: :alone(:square) } }
-  expect sheet.consider(squares, 21) is none
-  expect sheet.consider(squares, 22)?.kept == [121, 225, 324, 529, 625, 729]
+  expect worksheet.consider(squares, 21) is none
+  expect worksheet.consider(squares, 22)?.kept == [121, 225, 324, 529, 625, 729]
 
   sums = Move { entry: across, clue: Clue { entry: across, rule: :alone(:digits_add_to(4)) } }
-  expect sheet.consider(sums, 2)?.listed == [121, 220]
+  expect worksheet.consider(sums, 2)?.listed == [121, 220]
 }
 
 // Writes digits in 1 Across, as in "1_11", by settling the entries that cross it.
-fn sheet_with(digits: Str) -> (Worksheet, Move) {
+fn worksheet_with(digits: Str) -> (Worksheet, Move) {
   shape = grid_of(["0000", "0000", "####", "####"])
-  var sheet = Worksheet.new(shape.entries)
+  var worksheet = Worksheet.new(shape.entries)
   for place, byte in digits.bytes {
     digit = byte.to_digit(10) else continue
     down = entry_named(shape, "{place + 1} Down")
-    step = sheet.play(Move { entry: down, clue: none }, 90)
-    sheet.record(Step { ..step, kept: step.kept.filter(number => number / 10 == digit) })
+    step = worksheet.play(Move { entry: down, clue: none }, 90)
+    worksheet.record(Step { ..step, kept: step.kept.filter(number => number / 10 == digit) })
   }
 
   across = entry_named(shape, "1 Across")
-  (sheet, Move { entry: across, clue: Clue { entry: across, rule: :alone(:triangular) } })
+  (worksheet, Move { entry: across, clue: Clue { entry: across, rule: :alone(:triangular) } })
 }
 
 test "last digits don't shorten a list of triangular numbers" {
-  (sheet, move) = sheet_with("__31")
-  expect sheet.consider(move, 95) is none
-  expect sheet.consider(move, 96)?.kept == [1431]
+  (worksheet, move) = worksheet_with("__31")
+  expect worksheet.consider(move, 95) is none
+  expect worksheet.consider(move, 96)?.kept == [1431]
 }
 
 test "the triangular numbers like 1_11 count as all 18 like 1___" {
-  (sheet, move) = sheet_with("1_11")
-  expect sheet.consider(move, 12) is none
+  (worksheet, move) = worksheet_with("1_11")
+  expect worksheet.consider(move, 12) is none
 
-  step = sheet.consider(move, 24) else panic("hard allows 18")
+  step = worksheet.consider(move, 24) else panic("hard allows 18")
   expect step.pattern == [1, none, none, none]
   expect step.listed.size == 18 and step.kept == [1711]
 }
 
 test "no candidate puts a zero at the start of a crossing entry" {
-  sheet = Worksheet.new([named("2 Down")])
-  step = sheet.consider(by_own_clue("1 Across", :alone(:digits_add_to(2))), 6)
+  worksheet = Worksheet.new([named("2 Down")])
+  step = worksheet.consider(by_own_clue("1 Across", :alone(:digits_add_to(2))), 6)
   expect step?.kept == [101]
 }

@@ -16,7 +16,7 @@ for grade in medium hard; do
   grep -q "^KEY (size 8, $grade, seed 1, junior sheet: " junior
   test "$(grep -ic ">$grade, $heading" key.svg)" = "$(grep -c '>Sheet [0-9]* of' key.svg)"
 
-  # The seniors' file gives the same junior sheet, which also comes back unchanged from a file.
+  # The seniors' file gives the same junior puzzle, which also comes back unchanged from a file.
   sed -E 's/[a-z]+, seed 1, junior sheet: ([a-z]+)/\1, from a file/' junior > expected
   "$PROGRAM" --from senior -k --junior | cmp - expected
   "$PROGRAM" --from junior -k | cmp - expected
@@ -29,7 +29,7 @@ grep -q "^crossnumber: no junior sheet: once reworded, more than one filling wor
 test ! -s out
 test ! -e refused.svg
 
-# The seniors' sheet can be printed afterward from a fresh seed.
+# The seniors' puzzle can be printed afterward from a fresh seed.
 "$PROGRAM" -k --junior > junior 2> err
 "$PROGRAM" -k -s "$(sed 's/^crossnumber: seed //' err)" > senior
 test "$(filled junior)" = "$(filled senior)"

@@ -33,9 +33,9 @@ done
 
 # Nor may it replace the printed puzzle.
 code=0
-"$PROGRAM" --size 3 --seed 5 --key-svg sheet > sheet 2> err || code=$?
+"$PROGRAM" --size 3 --seed 5 --key-svg printout > printout 2> err || code=$?
 test $code = 2
-test ! -s sheet
+test ! -s printout
 
 # A fresh seed is the only way to the key, so a puzzle whose seed was lost isn't handed out.
 if [ -w /dev/full ]; then

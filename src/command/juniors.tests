@@ -5,16 +5,16 @@ import ../junior
 import ../main { all_files, expect_refusal, reported_seed, with_tool }
 import ../samples { expected, readme_example, round_one }
 import ../setter
-import ../text_sheet
+import ../printout
 
-test "a junior sheet has digit sums in place of triangular and Fibonacci numbers" with scenarios {
-  seniors_sheet = expected("3-medium-2")
-  juniors_sheet = seniors_sheet
+test "a junior puzzle has digit sums in place of triangular and Fibonacci numbers" with scenarios {
+  seniors_text = expected("3-medium-2")
+  juniors_text = seniors_text
     .replace("A Fibonacci number", "Its digits add up to 17")
     .replace("A triangular number", "Its digits add up to 10")
   with_tool(() => {
-    expect run_command("-n 3 -g medium -s 2") == CommandResult { stdout: seniors_sheet }
-    expect run_command("-n 3 -g medium -s 2 --junior") == CommandResult { stdout: juniors_sheet }
+    expect run_command("-n 3 -g medium -s 2") == CommandResult { stdout: seniors_text }
+    expect run_command("-n 3 -g medium -s 2 --junior") == CommandResult { stdout: juniors_text }
   })
 }
 
@@ -33,7 +33,7 @@ test "both junior pictures have the new wording" with scenarios {
   })
 }
 
-test "a junior sheet gets a lower grade if its lists can finish it" with scenarios {
+test "a junior puzzle gets a lower grade if its lists can finish it" with scenarios {
   with_tool(() => {
     outcome = run_command("-n 4 -g medium -s 19 --junior")
     expect outcome.exit_code == 0
@@ -52,8 +52,8 @@ test "a puzzle with neither kind of clue is the same for juniors, pictures and a
   })
 }
 
-// A seed of this size has no junior sheet about one time in five.
-test "a fresh seed always has a junior sheet, and is the only one reported" with scenarios {
+// A seed of this size has no junior puzzle about one time in five.
+test "a fresh seed always has a junior puzzle, and is the only one reported" with scenarios {
   set_time_limit(120s)
   with_tool(() => {
     var seeds = Set<Int>()
@@ -64,7 +64,7 @@ test "a fresh seed always has a junior sheet, and is the only one reported" with
       made = junior.reword(senior, :hard).made
       origin: Origin = if made == senior { :seed(seed) } else { :reworded(seed, :hard) }
       expect outcome.exit_code == 0
-      expect outcome.stdout == "{text_sheet.puzzle_text(made)}\n{text_sheet.key_text(made, origin)}"
+      expect outcome.stdout == "{printout.puzzle_text(made)}\n{printout.key_text(made, origin)}"
       seeds.add(seed)
     }
 
@@ -101,7 +101,7 @@ test "a file is reworded for juniors" with scenarios {
   })
 }
 
-test "a file's junior sheet may be hard, unless a lower grade is asked for" with scenarios {
+test "a file's junior puzzle may be hard, unless a lower grade is asked for" with scenarios {
   with_tool(() => {
     expect run_command("-n 3 -g medium -s 26").stdout == expected("3-medium-26")
     write_file("round1.txt", expected("3-medium-26"))

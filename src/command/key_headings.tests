@@ -7,20 +7,20 @@ import ../samples { expected }
 
 test "a junior key gives the grade that made its puzzle, and then its own" with scenarios {
   with_tool(() => {
-    sheet = run_command("-n 4 -g medium -s 19 --junior").stdout
+    puzzle = run_command("-n 4 -g medium -s 19 --junior").stdout
     key = expected("4-medium-19-junior-key")
     expect run_command("-n 4 -g medium -s 19 --junior -k --key-svg key.svg")
-      == CommandResult { stdout: "{sheet}\n{key}" }
+      == CommandResult { stdout: "{puzzle}\n{key}" }
     expect read_file("key.svg")?.contains(">Medium, size 4, seed 19, junior sheet: easy<") == true
   })
 }
 
 test "a junior key gives both grades even if they're equal" with scenarios {
   with_tool(() => {
-    sheet = run_command("-n 3 -g medium -s 2 --junior").stdout
+    puzzle = run_command("-n 3 -g medium -s 2 --junior").stdout
     key = expected("3-medium-2-junior-key")
     expect run_command("-n 3 -g medium -s 2 --junior -k")
-      == CommandResult { stdout: "{sheet}\n{key}" }
+      == CommandResult { stdout: "{puzzle}\n{key}" }
   })
 }
 

@@ -5,10 +5,10 @@ import ../samples { expected }
 import ../setter
 import ../svg_key
 import ../svg_puzzle
-import ../text_sheet
+import ../printout
 
 test "a puzzle is medium and of size 5 by default" with scenarios {
-  puzzle = text_sheet.puzzle_text(setter.make(5, :medium, 1))
+  puzzle = printout.puzzle_text(setter.make(5, :medium, 1))
   with_tool(() => {
     expect run_command("--seed 1") == CommandResult { stdout: puzzle }
   })
@@ -23,11 +23,11 @@ test "a bad option is refused" with scenarios {
 
 test "the puzzle is printed, and the key only on request" with scenarios {
   made = setter.make(3, :hard, 5)
-  puzzle = text_sheet.puzzle_text(made)
+  puzzle = printout.puzzle_text(made)
   with_tool(() => {
     expect run_command("--size 3 --grade hard --seed 5") == CommandResult { stdout: puzzle }
     expect run_command("-n 3 -g hard -s 5 --key")
-      == CommandResult { stdout: "{puzzle}\n{text_sheet.key_text(made, :seed(5))}" }
+      == CommandResult { stdout: "{puzzle}\n{printout.key_text(made, :seed(5))}" }
   })
 }
 
@@ -46,8 +46,8 @@ test "each output has just what it should, whichever others are asked for" with 
     outcome = run_command(command)
     seed = if has_seed { 5 } else { reported_seed(outcome) }
     made = setter.make(3, :easy, seed)
-    key = if has_key { "\n{text_sheet.key_text(made, :seed(seed))}" } else { "" }
-    expect outcome.exit_code == 0 and outcome.stdout == text_sheet.puzzle_text(made) + key
+    key = if has_key { "\n{printout.key_text(made, :seed(seed))}" } else { "" }
+    expect outcome.exit_code == 0 and outcome.stdout == printout.puzzle_text(made) + key
     expect read_file("puzzle.svg") == if has_svg { svg_puzzle.picture(made) } else { none }
     expect read_file("key.svg")
       == if has_key_svg { svg_key.picture(made, :seed(seed)) } else { none }
