@@ -64,6 +64,8 @@ pub fn Attack.solves(self, clues: [Clue]) -> Bool {
 // A move, and where it would lead. That's only worked out again when something near it has changed.
 type Prospect { move: Move, step: Step? = none, is_stale: Bool = true }
 
+// This is `puzzle.works`, except that it also rules out a leading zero in each entry that a clue
+// mentions, since a move may work on that entry. The two agree if each such entry has a clue.
 pub spec fn satisfies(filling: Filling, clues: [Clue]) -> Bool {
   every clue in clues {
     clue.is_true_of(filling) and every entry in clue.entries() { filling[entry.first] != 0 }

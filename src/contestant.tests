@@ -4,10 +4,10 @@ import ./decoy_search
 import ./drawing
 import ./explain { Origin }
 import ./grades { Grade }
+import ./printout
 import ./puzzle { Puzzle }
 import ./setter
 import ./svg_key
-import ./printout
 import ./transcript
 
 pub type Cell = (Int, Int)

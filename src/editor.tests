@@ -7,10 +7,10 @@ import ./contestant { Answers, Question, fillings, first_lists }
 import ./grades { Grade }
 import ./grid { Direction }
 import ./helpers { left_open }
+import ./printout
 import ./puzzle { Puzzle }
 import ./puzzle_file
 import ./setter
-import ./printout
 import ./vetting
 
 // Most of the new clues are true, and the rest give any digit sum.

@@ -1,9 +1,9 @@
 import ./contestant
 import ./editor
 import ./explain { Origin }
+import ./printout
 import ./puzzle_file
 import ./setter
-import ./printout
 import ./transcript
 
 // Returns the junior puzzle's grade, or the reason that there's none.

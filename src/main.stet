@@ -9,6 +9,7 @@ import ./grid { Side }
 import ./grid_reader { BadLine }
 import ./junior { NoJuniorPuzzle, Rewording }
 import ./overlaps { Overlap }
+import ./printout
 import ./puzzle { Puzzle, rearrange_truly }
 import ./puzzle_file { MissingClue }
 import ./refusals { Refusal }
@@ -16,7 +17,6 @@ import ./saving { Picture }
 import ./setter
 import ./svg_key
 import ./svg_puzzle
-import ./printout
 import ./vetting
 
 // Makes a crossword whose answers are numbers, or checks one from a file, and prints it.

@@ -1,4 +1,5 @@
-// A finished puzzle. The setter proposes one, and this module decides whether it keeps the rules.
+// A finished puzzle. The setter proposes one from a seed, and vetting.stet from a file's clues or
+// reworded ones. Either way, this module decides whether it keeps the rules.
 import ./attack
 import ./clues { Clue }
 import ./decoys { Decoy }
@@ -132,7 +133,7 @@ fn is_fair(move: Move, shape: Grid, clues: [Clue]) -> Bool {
   shape.entries.has(move.entry) and if move.clue is some(clue) { clues.has(clue) } else { true }
 }
 
-// The search for decoys is only tested, so this doesn't take its word.
+// It isn't proved that the searches find good decoys, so this doesn't take their word.
 pub fn vary_every_entry(found: [Decoy], clues: [Clue], solution: Filling) -> Bool {
   claim if result { needs_crossings(clues, solution) }
 

@@ -1,8 +1,8 @@
 import ./grades { Grade }
 import ./helpers { grid_of, ring_clues, ring_puzzle, ring_rows }
+import ./printout
 import ./samples { expected, ring }
 import ./setter
-import ./printout
 
 type Reading = puzzle(Proposal) | fault(Text)
 

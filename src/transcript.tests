@@ -3,12 +3,12 @@
 import ./drawing { Drawing, Point, Rect, Writing }
 import ./explain { Origin }
 import ./grades { Grade }
+import ./printout
 import ./puzzle { Puzzle }
 import ./puzzle_file
 import ./setter
 import ./svg_key
 import ./svg_puzzle
-import ./printout
 import ./vetting
 
 fn words_of(writings: [Writing]) -> List<Text> { writings.map(writing => writing.words) }

@@ -1,4 +1,5 @@
-// Decides whether a grid and clues that came from outside make a puzzle, and if not, why not.
+// Decides whether a grid and clues make a puzzle, and if not, why not. It's for clues that the
+// setter didn't choose: a file's, or those reworded for juniors.
 import ./attack
 import ./clues { Clue }
 import ./decoy_search
@@ -12,7 +13,8 @@ import ./ties { Budget, OutOfBudget }
 // How many numbers the searches may look at, in all. README.md gives this too.
 const search_limit = 1_000_000_000
 
-// Every entry that's mentioned has a clue of its own.
+// Every entry that's mentioned has a clue of its own. So what `attack.explore` claims of fillings
+// that satisfy the clues holds for all that work.
 fn is_complete(clues: [Clue]) -> Bool {
   clues.all(clue => clue.entries().all(entry => clues.any(own => own.entry == entry)))
 }

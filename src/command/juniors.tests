@@ -3,9 +3,9 @@ import server/scenarios { CommandResult, read_file, run_command, write_file }
 import ../explain { Origin }
 import ../junior
 import ../main { all_files, expect_refusal, reported_seed, with_tool }
+import ../printout
 import ../samples { expected, readme_example, round_one }
 import ../setter
-import ../printout
 
 test "a junior puzzle has digit sums in place of triangular and Fibonacci numbers" with scenarios {
   seniors_text = expected("3-medium-2")

@@ -1,11 +1,11 @@
 // Making a puzzle from a seed, and the options that choose what comes out.
 import server/scenarios { CommandResult, read_file, run_command, write_file }
 import ../main { reported_seed, with_tool }
+import ../printout
 import ../samples { expected }
 import ../setter
 import ../svg_key
 import ../svg_puzzle
-import ../printout
 
 test "a puzzle is medium and of size 5 by default" with scenarios {
   puzzle = printout.puzzle_text(setter.make(5, :medium, 1))
