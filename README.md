@@ -1,19 +1,104 @@
 # crossnumber
 
-Makes crosswords whose answers are numbers, for math contests. The clues are like "A square", "Twice
-4 Across" and "The digit sum of 7 Down". None gives its answer away, so the reader lists candidates
-and narrows them where entries cross. The key shows the filled grid and an order of attack, with the
-candidates that each step lists and why it strikes some out.
+This program makes crosswords whose answers are numbers, for people who run math contests. The clues
+are like "A square", "Twice 4 Across" and "The digit sum of 7 Down". None gives its answer away, so the
+reader lists candidates and narrows them where entries cross. Only one filling works. The key shows the
+filled grid and an order of attack, with the candidates that each step lists and why it strikes some out.
 
-## Running it
+It can also check a puzzle that you've edited or typed yourself, and reword one for juniors.
+
+## Making a puzzle and its key
+
+Build the program once, from the top of this project:
 
     stet release -o out/crossnumber
 
-    out/crossnumber
-    out/crossnumber --size 4 --grade easy --seed 7 --key
-    out/crossnumber --size 6 --grade hard --svg puzzle.svg --key-svg key.svg
-    out/crossnumber --from round1.txt --key
-    out/crossnumber --size 5 --grade hard --seed 10 --junior
+Then ask it for a small, easy puzzle, with its key:
+
+    out/crossnumber --size 3 --grade easy --seed 1 --key
+
+It prints this:
+
+    CROSS-NUMBER
+
+    Put one digit in each white square, so that every clue is true.
+    No entry begins with zero, and only one filling works.
+    Easy: you never need to list more than 6 candidates at a time.
+
+    +-----+-----+-----+
+    |#####|1    |2    |
+    |#####|     |     |
+    +-----+-----+-----+
+    |3    |     |     |
+    |     |     |     |
+    +-----+-----+-----+
+    |4    |     |#####|
+    |     |     |#####|
+    +-----+-----+-----+
+
+    Across
+      1. A power of 2
+      3. A square
+      4. 1 Down divided by 3
+
+    Down
+      1. Six times 3 Down
+      2. A palindrome
+      3. A square
+
+    KEY (size 3, easy, seed 1)
+
+    +-----+-----+-----+
+    |#####|1    |2    |
+    |#####|  1  |  6  |
+    +-----+-----+-----+
+    |3    |     |     |
+    |  2  |  5  |  6  |
+    +-----+-----+-----+
+    |4    |     |#####|
+    |  5  |  0  |#####|
+    +-----+-----+-----+
+
+    Across
+      1. A power of 2 = 16
+      3. A square = 256
+      4. 1 Down divided by 3 = 50
+
+    Down
+      1. Six times 3 Down = 150
+      2. A palindrome = 66
+      3. A square = 25
+
+    Order of attack
+      1. 1 Across: A power of 2.
+         Candidates: 16 32 64
+      2. 3 Down: A square.
+         Candidates: 16 25 36 49 64 81
+      3. 1 Down: Six times 3 Down.
+         Candidates: 150 216 294 384 486
+         The first digit must be 1, 3 or 6, because of 1 Across.
+         Keep: 150 384
+      4. 4 Across: 1 Down divided by 3.
+         Candidates: 50
+         Answer: 50
+      5. 1 Down: Go back to its list.
+         Candidates: 150 384
+         The last digit must be 0, because of 4 Across.
+         Answer: 150
+      6. 1 Across: Go back to its list.
+         Candidates: 16 32 64
+         The first digit must be 1, because of 1 Down.
+         Answer: 16
+      7. 2 Down: A palindrome, like 6_.
+         Candidates: 66
+         Answer: 66
+      8. 3 Across: A square, like _56.
+         Candidates: 256
+         Answer: 256
+
+Leave out `--key` to get just the puzzle. Leave out `--seed` to get a new puzzle, and the program reports
+its fresh seed on standard error. Write that down, since it's the only way to get the key later, and keep
+it from the contestants. The largest puzzles take two or three seconds, and now and then ten.
 
 | Option | What it does |
 |-|-|
@@ -26,15 +111,17 @@ candidates that each step lists and why it strikes some out.
 | `--svg FILE` | Saves the puzzle as a picture, the size of an A4 page. |
 | `--key-svg FILE` | Saves the key as one picture of as many A4 sheets as it needs, one below another. |
 
-The puzzle is always printed as text. Without `--seed` or `--from`, a fresh seed is reported on standard error.
-Keep it from contestants, since it leads to the key. The largest puzzles take two or three seconds,
-and now and then ten.
+The exit code is 2 for a bad option, and 1 if a file, the text or a fresh seed can't be written.
+A pipe that's closed early gives 141.
+
+## Printing on paper
+
+The puzzle is always printed as text, and you can save it and its key as pictures too:
+
+    out/crossnumber --size 6 --grade hard --svg puzzle.svg --key-svg key.svg
 
 To print a picture, open it in a browser. Both ask for A4 paper with no margin added, so the puzzle
 takes one page, and the key one for each of its numbered sheets.
-
-The exit code is 2 for a bad option, and 1 if a file, the text or a fresh seed can't be written.
-A pipe that's closed early gives 141.
 
 If either picture can't be saved, as when its folder is missing or can't be written, its name is a
 folder's or the disk is full, neither file is made or changed, and no puzzle is printed. Both are
@@ -63,6 +150,9 @@ and `#` for a block:
     Down
     1. A cube
     2. A Fibonacci number
+
+Save that as round1.txt, and `out/crossnumber --from round1.txt --key` prints it as an easy puzzle, with
+its key. A file is read by these rules:
 
 - Lines above the grid are ignored, and so is everything from a later line that begins with KEY. Blank
   lines, extra spaces, capitals and Windows line ends don't matter. A no-break space counts as a space.
@@ -96,12 +186,13 @@ with 1. A puzzle that breaks a rule exits with 3, and gives the first of these t
 | `1 Across is the same as 1 Down, not rearranged` | The first entry, Across before Down, whose clue calls it a rearrangement of an equal answer. |
 
 The other reasons, and the key's lists, count a number as its own rearrangement. A number may be its own
-multiple or factor, or itself written backward.
+multiple or factor, or itself written backward. So no second filling works, however a contestant takes
+those words.
 
 It may instead exit with 3 and `too hard to check`, once its searches have looked at 1,000,000,000
-numbers. That count is the same on every machine, and reaching it has taken up to 12 seconds on
-test/tangled.txt. Of over 30,000 puzzles with one or two clues swapped, none reached it, and nearly all took
-under a tenth of a second. An unedited puzzle needs next to no searching.
+numbers. That count is the same on every machine, though the time isn't, and test/tangled.txt has taken
+up to 12 seconds to reach it. Of over 30,000 puzzles with one or two clues swapped, none reached it, and
+nearly all took under a tenth of a second. An unedited puzzle needs next to no searching.
 
 A refusal prints nothing on standard output, and makes or changes no picture.
 
@@ -130,6 +221,7 @@ junior sheet's own. So does each sheet of its picture.
     KEY (size 4, medium, seed 19, junior sheet: easy)
 
 `-n 4 -g medium -s 19 --junior -k` prints that key again, and without `--junior` it prints the seniors'.
+A file's junior key gives only the junior sheet's grade.
 
 With `--from`, the file is first checked as it's written, except that `not rearranged` comes last of all.
 `--grade` is `hard` by default there, so the juniors' grade can come out higher than the seniors'. Give
@@ -149,84 +241,66 @@ With `--from`, the file is first checked as it's written, except that `not rearr
 
 ## How sure it is
 
-A search proposes each puzzle, or it's read from a file. Either way, src/puzzle.stet works through it
-as a reader would before anything is printed. It does so again for a junior sheet's new clues.
+Whether a puzzle comes from a seed, a file or a rewording for juniors, src/puzzle.stet works through it
+as a reader would before anything is printed. The rules of the puzzle rest on proofs about that check.
+Turning text into a puzzle, and a puzzle into text and pictures, is mostly only tested.
 
-**Proved,** of every puzzle that gets past that check (src/reasoning.stet defines the terms):
-- Only one filling works. Any filling in which every clue is true and no entry begins with zero has
-  the key's answers, because no step can strike out a number that might be right.
-- The order of attack goes from an empty grid to a full one. For each white square, some step leaves
-  only candidates that have the key's digit there.
-- It has no guess. A step uses only a printed clue and what earlier steps have shown. A new list has
-  exactly the numbers that fit its clue and its pattern, such as `3__`, and a pattern has only digits
-  that are already known. A candidate is struck out just if the clue or a crossing rules it out.
-- No step's list of candidates is longer than the puzzle's grade allows, and a clue that joins three
-  entries never has the reader try more pairs than that. Numbers that the reader tests and finds not
-  to fit the clue aren't counted.
-- A new list of triangular numbers is never shortened by a digit that comes after a blank.
+Every puzzle is checked to have a true clue for each entry, no entry that begins with zero, and a first
+step whose clue mentions no other entry. It's also checked that without the crossings, the clues leave
+every entry at least two answers, and that no clue calls an answer a rearrangement of an equal one. It's
+proved that these checks are right, and that no puzzle is printed or drawn without them.
 
-**Checked on every puzzle,** with a proof that the check is right and can't be skipped:
-- Every entry has a clue, every clue is true, and no entry begins with zero.
-- The first step uses a clue that mentions no other entry.
-- Without the crossings, the clues leave every entry at least two answers.
-- No clue that's printed or drawn calls an answer a rearrangement of an equal one.
+Of any puzzle that passes, it's proved that only one filling works, and that the order of attack leads
+from an empty grid to the key's digit in every white square, with no guess. A step uses only a printed
+clue and what earlier steps have shown. A new list has exactly the numbers that fit its clue and its
+pattern, such as `3__`, and a pattern has only digits that are already known. For triangular numbers, it
+has none after a blank. A candidate is struck out just if the clue or a crossing rules it out. No list is
+longer than the grade allows, and a clue that joins three entries never has the reader try more pairs than
+that. Numbers that the reader tests and finds not to fit the clue aren't counted. src/reasoning.stet
+defines these terms.
 
-**Proved,** of a grid and clues that have been read from a file (src/vetting.stet):
-- If they're accepted, the puzzle has just that grid and those clues, and no higher grade than you allow.
-- If it says `no filling works`, none does.
-- If it says `the clues give away` or `can't finish it`, no second filling works.
-- An entry that's said to be given away has no other answer that fits the clues without the crossings.
-- If it says `not rearranged`, the two entries are equal in the only filling, and that's the first such clue.
+Once a grid and clues have been read from a file, it's proved that an accepted puzzle has just that grid
+and those clues, at no higher grade than you allow. It's also proved that `no filling works` is true when
+it's said, that no second filling works if an entry is given away or the lists can't finish, and that an
+entry that's given away has no other answer without the crossings. For `not rearranged`, it's proved that
+the two entries are equal, and that theirs is the first such clue. The rest of a refusal is checked each
+time, with a proof that the check can't be skipped: that each of two named answers is in a filling that
+works, that some filling works if a later reason is given, and that no entry is given away before the one
+that's named, or at all if the lists can't finish.
 
-**Checked on every refusal,** with a proof that the check can't be skipped:
-- For `more than one filling works`, each of the two answers is in a filling that works.
-- For `the clues give away`, some filling works, and no earlier entry is given away.
-- For `can't finish it`, some filling works, and no entry is given away.
+A rewording for juniors is proved to keep the seniors' grid and answers, to turn each triangular or
+Fibonacci clue into its answer's digit sum, and to leave the other clues alone. A puzzle with neither kind
+comes back unchanged, and the puzzle that's printed or drawn with `--junior` has neither. If there's no
+junior sheet, the reason is as sure as a file's, and is never `no filling works`.
 
-**Proved,** of the rewording for juniors (src/junior.stet):
-- The result has the seniors' grid and answers. Each triangular or Fibonacci clue has become its answer's
-  digit sum, and the others are as they were. A puzzle that has neither comes back unchanged.
-- With `--junior`, the puzzle that's printed or drawn has no triangular or Fibonacci clue.
-- If there's no junior sheet, what's said above of a file's refusal holds for the new clues. The
-  reason is never `no filling works`.
+That a good file or junior sheet is accepted, at the lowest grade that can finish it, is only tested. The
+proofs don't rule out a needless `can't finish it` or `too hard to check`, or say which entries are left
+unfinished, so tests compare the verdicts with finding every filling, and with trying every step over and
+over. Likewise, each medium or hard puzzle is checked to be too much for the lists of the grade below, but
+by code that's only tested. So is the search that makes a puzzle: nothing proves that it ends or proposes
+only puzzles that pass, or that a fresh seed with a junior sheet is ever found.
 
-**Also proved:**
-- The heights of the parts on the puzzle's page, and on each sheet of the key, add up to no more than
-  an A4 page holds. That the puzzle's squares stay at least 32 pixels wide, and that no one part of the
-  key is too tall for a sheet, are checked as they're drawn.
-- The key's layout (src/sheets.stet) puts each step whole in one column of one sheet, in order, and
-  leaves no sheet empty. That the parts are drawn there, within their heights, is only tested.
-- The key's text is made only with `--key`, and its picture only with `--key-svg`.
+The proofs are about the puzzle in memory, and take the grid's entries and the meaning of each clue as the
+program has them. So it's only tested that a grid is numbered as a crossword is, that the words of a clue
+say what the program means by it, and that the arithmetic of primes, digit sums and so on is right, which
+is tried on every number up to 9999. It's only tested, too, that a file is read as it's written, with its
+title ignored, and that an unedited puzzle comes back as it was. To test that the text shows the puzzle
+that was checked, an independent contestant (src/contestant.tests) reads the printed page, finds all its
+fillings, and redoes each step of the key, checking every sentence.
 
-**Checked on every puzzle, by code that's only tested:**
-- A medium or hard puzzle can't be finished by such steps with the shorter lists of the grade below.
+For the pictures, it's proved that the heights of the parts on each page add up to no more than A4 holds,
+and that the key's layout puts each step whole in one column of one sheet, in order, with no sheet empty.
+That the puzzle's squares stay at least 32 pixels wide, and that no one part of the key is too tall for a
+sheet, are checked as they're drawn. What's drawn is only tested. src/transcript.tests copies the pictures
+out by where their shapes land, and finds that they show the same as the text, that each sheet says which
+it is, and that no heading is parted from what it heads. No words overlap or reach the border of 36 pixels
+in those tests, even in a font as wide as DejaVu Sans, though the pictures ask for Helvetica or Arial,
+which are narrower. Where Chromium is installed, test/print.sh sees that it prints one A4 page for each sheet.
 
-**Where the proofs stop.** They're about the puzzle in memory. They take the grid's entries and the
-meaning of each clue as the program has them, and say nothing of what's printed. So these are **only
-tested:**
-- That the words of each clue say what the program means by it. The arithmetic of primes, digit sums
-  and so on is tested on every number up to 9999.
-- That a file is read as it's written, that a title's underline is ignored, and that an unedited puzzle
-  comes back as it was.
-- That a good file or junior sheet is accepted, at the lowest grade that can finish it. The proofs
-  don't rule out a needless `can't finish it` or `too hard to check`, or say which entries are left
-  unfinished. src/editor.tests and src/junior.tests compare verdicts with finding every filling, and
-  with trying every step over and over.
-- That the command passes on the size, grade and seed that you give, that `--junior` rewords the puzzle
-  that they make, and that a junior sheet's grade is no higher than `--grade`.
-- That the size, first grade and seed on a key, with `--junior` if it says "junior sheet", print it again.
-- The numbering of the grid, against a plain version on random patterns of blocks.
-- That the text shows the puzzle that was checked, and that the key's explanations are true. An
-  independent contestant (src/contestant.tests) reads the printed page, finds all its fillings, and
-  redoes each step of the key, checking every sentence.
-- That the pictures show the same as the text, that each sheet of the key says which it is, and that
-  no heading is parted from what it heads. src/transcript.tests copies them out a sheet at a time, by
-  where their shapes land.
-- That no words in a picture overlap or reach the border of 36 pixels, in a font as wide as DejaVu
-  Sans. The pictures ask for Helvetica or Arial, which are narrower.
-- That Chromium prints one A4 page for each sheet (test/print.sh, which is skipped without Chromium).
-- That each output goes where it should, and that the puzzle's own text and picture show no answer.
-- That a picture that can't be saved leaves both files as they were.
-- The smaller rules in NOTES.md, and that a middle digit doesn't shorten a list of squares and the like.
-- That the search ends, and proposes only puzzles that pass. It tries new grids until one works.
-  The same goes for finding a fresh seed that has a junior sheet.
+Of the command itself, it's proved that the key's text is made only with `--key`, and its picture only with
+`--key-svg`. The rest is only tested: that it passes on the size, grade and seed that you give, that
+`--junior` rewords that puzzle at no higher grade than `--grade`, that a key's heading prints it again,
+that each output goes where it should, that the puzzle's own text and picture show no answer, and that a
+picture that can't be saved leaves both files as they were. So are the smaller rules in NOTES.md.
+
+To run the proofs and the tests yourself, use `stet prove --thorough` and `stet test --thorough --scripts`.
